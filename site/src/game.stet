@@ -1,0 +1,42 @@
+// The day that's being played, and the clock that drives it.
+import ./rules/day { Day }
+import ./rules/week { Plan, Weekday }
+
+// At this rate an hour in the park takes fifteen seconds.
+const ticks_per_second = 20.0
+
+// After a longer gap between frames, the day falls behind and doesn't leap.
+const longest_frame = 0.25
+
+pub var plan = Weekday.monday.plan()
+pub var day = Day(@plan.weather, @plan.length)
+pub var is_running = false
+
+// The part of the next tick that has already passed.
+var partial_tick = 0.0
+
+pub live clock = @plan.clock(@day.now())
+
+pub fn pause_or_resume() { @is_running = not @is_running }
+
+task keep_time {
+  run while @is_running and not @day.is_over()
+
+  var last_frame = await Window.next_frame()
+  loop {
+    now = await Window.next_frame()
+    @partial_tick += min((now - last_frame) / 1000.0, longest_frame) * ticks_per_second
+    last_frame = now
+    while @partial_tick >= 1.0 {
+      @partial_tick -= 1.0
+      @day.step(none)
+    }
+  }
+}
+
+task pause_when_away {
+  loop {
+    await Window.wait_for(["blur", "visibilitychange"])
+    @is_running = false
+  }
+}

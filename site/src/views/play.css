@@ -1,0 +1,42 @@
+.play {
+  display: grid;
+  grid-template-rows: auto minmax(0, 1fr);
+  height: 100dvh;
+  min-height: 36rem;
+}
+
+.play > header {
+  display: flex;
+  align-items: center;
+  gap: 0.5rem;
+  padding: 0.5rem 1rem;
+}
+
+h1 {
+  margin: 0 auto 0 0;
+  font-size: 1.4rem;
+}
+
+h1 small {
+  margin-left: 0.75rem;
+  font-size: 1rem;
+  font-style: italic;
+  font-weight: 400;
+  color: var(--faint);
+}
+
+.clock {
+  margin-right: 0.5rem;
+  font: 700 1.25rem var(--font-heading);
+  font-variant-numeric: tabular-nums;
+  white-space: nowrap;
+}
+
+.pause { min-width: 9.5rem; }
+
+main {
+  display: grid;
+  grid-template-rows: minmax(0, 1fr);
+}
+
+.stage { position: relative; }

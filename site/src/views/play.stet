@@ -1,0 +1,29 @@
+// The screen on which a day is played.
+import icons { Icon }
+import ../game
+import ./scene { Scene }
+
+pub view Play() {
+  <div class="play">
+    <header>
+      <h1>"Monday" <small>{game.plan.theme}</small></h1>
+      <span class="clock" role="timer">{game.clock}</span>
+      <PauseButton/>
+    </header>
+    <main>
+      <div class="stage"><Scene/></div>
+    </main>
+  </div>
+}
+
+view PauseButton() {
+  <button class="pause" class.primary={not game.is_running} on.click={game.pause_or_resume()}>
+    if game.is_running {
+      <Icon name={icons.pause}/>
+      "Pause"
+    } else {
+      <Icon name={icons.play}/>
+      if game.day.now() == 0 { "Open the park" } else { "Resume" }
+    }
+  </button>
+}
