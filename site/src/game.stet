@@ -17,6 +17,9 @@ var partial_tick = 0.0
 
 pub live clock = @plan.clock(@day.now())
 
+// The latest frame of the film, and the part of a tick since it was taken.
+pub fn tick_showing() -> F64 { F64(@day.now()) - 1.0 + @partial_tick }
+
 pub fn pause_or_resume() { @is_running = not @is_running }
 
 task keep_time {

@@ -1,8 +1,9 @@
-import test_tabs { BrowserTab, css, open_tab, wait }
+import test_tabs { BrowserTab, TestColor, css, open_tab, wait }
 
 // A tab on Monday, before the park has opened. It draws one frame for each minute in the park.
 pub fn open_monday() -> BrowserTab {
   tab = open_tab("/")
+  tab.resize(1280, 800)
   tab.set_frame_rate(4)
   tab
 }
@@ -10,10 +11,21 @@ pub fn open_monday() -> BrowserTab {
 pub fn clock(tab: BrowserTab) -> Text { tab.texts(css(".clock")).join("") }
 
 pub fn wait_until(tab: BrowserTab, time: Str) {
-  for _ in 0..2000 {
-    if clock(tab) == time { return }
-    wait(250ms)
+  for _ in 0..3 {
+    if clock(tab) != time { wait(250ms * (minute_of(time) - minute_of(clock(tab)))) }
   }
 
-  panic("the clock never showed {time}")
+  expect clock(tab) == time
+}
+
+fn minute_of(time: Str) -> Int {
+  numbers = time.replace(":", " ").split(' ').list().filter_map(part => part.to_int())
+  numbers[0] % 12 * 60 + numbers[1] + (if time.ends_with("pm") { 12 * 60 } else { 0 })
+}
+
+// The color at a point of the scene, which is 760 units high with the ground 440 from its top.
+pub fn scene_color(tab: BrowserTab, x: F64, y: F64) -> TestColor {
+  box = tab.bounding_box(css("#scene"))
+  scale = box.height / 760.0
+  tab.color_at(css("#scene"), box.width / 2.0 + x * scale, (y + 440.0) * scale)
 }

@@ -5,7 +5,7 @@ import ./color { Color }
 
 pub type Point = (F64, F64)
 
-pub data Pen { context: CanvasRenderingContext2D }
+pub data Pen { context: CanvasRenderingContext2D, width: F64, height: F64 }
 
 // A pen that measures in CSS pixels, on a canvas that has been made as sharp as the screen.
 pub fn pen_for(canvas: HTMLCanvasElement) -> Pen? {
@@ -18,7 +18,7 @@ pub fn pen_for(canvas: HTMLCanvasElement) -> Pen? {
   context.set_transform(ratio, 0, 0, ratio, 0, 0)
   context.line_cap = :round
   context.line_join = :round
-  Pen { context }
+  Pen { context, width: F64(canvas.client_width), height: F64(canvas.client_height) }
 }
 
 // Draws with the origin moved to a point, and everything scaled about it.

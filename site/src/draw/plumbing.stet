@@ -5,9 +5,9 @@ import ../rules/basin { Basin, kettle_capacity }
 import ../rules/chamber { Chamber }
 import ../rules/geyser { Geyser }
 import ../rules/water { Water, degree }
-import ./color { Color, cream, ink, progress, ramp, rgb, white }
+import ./color { Color, between, cream, ink, progress, ramp, rgb, white }
 import ./pen { Pen, below, scatter, through }
-import ./stage { Bounds, vent_x }
+import ./stage { Bounds, vent_x, vent_y }
 
 data Cave { x: F64, y: F64, radius_x: F64, radius_y: F64 }
 
@@ -85,15 +85,15 @@ fn draw_passage(pen: Pen, path: Path2D, width: F64, color: Color, traveled: F64)
 fn draw_throat(pen: Pen, chamber: Chamber, seconds: F64) {
   cave = cave_of(chamber.geyser)
   foot = cave.y - cave.radius_y + 8.0
-  throat = Path2D("M{cave.x} {foot} c-16 -26 16 -44 0 {4.0 - foot}")
-  pen.stroke(throat, 21.0, wall)
-  pen.stroke(throat, 14.0, hollow)
+  throat = Path2D("M{cave.x} {foot} c-16 -26 14 -44 0 {-foot} V{vent_y + 8.0}")
+  pen.stroke(throat, 16.0, wall)
+  pen.stroke(throat, 10.0, hollow)
   load = progress(0.45, 1.0, F64(chamber.pressure()) / F64(chamber.geyser.bursting_pressure))
-  level = if chamber.is_erupting() { -10.0 } else { foot - (foot + 4.0) * load }
+  level = if chamber.is_erupting() { vent_y } else { between(foot, vent_y, load) }
   pen.inside(below(cave.x - 30.0, cave.x + 30.0, foot + 10.0, _ => level), () => {
-    pen.stroke(throat, 14.0, color_of(chamber.water))
+    pen.stroke(throat, 10.0, color_of(chamber.water))
     if chamber.is_erupting() {
-      pen.dots(throat, 7.0, 15.0, white, traveled: seconds * 220.0)
+      pen.dots(throat, 6.0, 14.0, white, traveled: seconds * 220.0)
     }
   })
 }

@@ -3,7 +3,13 @@ import ../rules/geyser { Geyser }
 import ./pen { Pen }
 
 pub const sky_top = -440.0
+pub const road_y = -62.0
+pub const vent_y = -34.0
+pub const boardwalk_y = -16.0
 pub const rock_bottom = 320.0
+
+// The length of one meter of plume.
+pub const meter = 7.4
 
 // The part of the scene that a canvas shows.
 pub data Bounds { left: F64, right: F64, top: F64, bottom: F64 }
@@ -14,9 +20,9 @@ pub fn vent_x(geyser: Geyser) -> F64 {
   if geyser == :heron { -205.0 } else { 205.0 }
 }
 
-// Shows at least `wanted` in a box of this size, and any room to spare goes to the sides or the
-// sky.
-pub fn frame(pen: Pen, width: F64, height: F64, wanted: Bounds, draw: fn(Bounds)) {
+// Shows at least `wanted`, and any room to spare goes to the sides or the sky.
+pub fn frame(pen: Pen, wanted: Bounds, draw: fn(Bounds)) {
+  (width, height) = (pen.width, pen.height)
   scale = max(min(width / wanted.width(), height / (wanted.bottom - wanted.top)), 0.01)
   middle = (wanted.left + wanted.right) / 2.0
   bounds = Bounds {

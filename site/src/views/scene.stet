@@ -1,7 +1,9 @@
 // The canvas that the day is played on.
 import browser
-import ../draw/cutaway { draw_cutaway }
+import ../draw/cutaway { draw_cutaway, whole_scene }
 import ../draw/pen { pen_for }
+import ../draw/shot { Shot }
+import ../draw/stage { frame }
 import ../game
 
 pub view Scene() {
@@ -17,6 +19,7 @@ fn animate(canvas: HTMLCanvasElement) {
   loop {
     seconds = await Window.next_frame() / 1000.0
     pen = pen_for(canvas) else return
-    draw_cutaway(pen, F64(canvas.client_width), F64(canvas.client_height), game.day, seconds)
+    shot = Shot { plan: game.plan, film: game.day.film, tick: game.tick_showing(), seconds }
+    frame(pen, whole_scene, bounds => draw_cutaway(pen, bounds, shot, game.day.basin))
   }
 }

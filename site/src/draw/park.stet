@@ -1,0 +1,22 @@
+// Everything above ground, from the back to the front.
+import ../rules/geyser { Geyser }
+import ./land { draw_cone, draw_flat, draw_forest, draw_mountains }
+import ./light { light_at }
+import ./pen { Pen }
+import ./plume { draw_plume, draw_wisp }
+import ./shot { Shot }
+import ./sky { draw_sky }
+import ./stage { Bounds }
+
+pub fn draw_park(pen: Pen, bounds: Bounds, shot: Shot) {
+  light = light_at(shot.hour())
+  draw_sky(pen, bounds, light, shot.seconds)
+  draw_mountains(pen, bounds, light)
+  draw_forest(pen, bounds, light)
+  draw_flat(pen, bounds, light)
+  for geyser in Geyser.all {
+    draw_cone(pen, light, geyser)
+    draw_wisp(pen, shot, light, geyser)
+    draw_plume(pen, shot, light, geyser)
+  }
+}

@@ -1,0 +1,18 @@
+// All that's needed to paint the park above ground at one moment, whether now or for a postcard.
+import ../rules/day { ticks_per_minute }
+import ../rules/geyser { Geyser }
+import ../rules/week { Plan }
+import ../rules/wish { Frame }
+
+// `tick` is the frame of the film that's showing, and its fraction is how long it has shown for.
+// `seconds` moves the things that don't stop when the day is paused.
+pub data Shot { plan: read Plan, film: [Frame], tick: F64, seconds: F64 }
+
+pub fn Shot.frame_number(self) -> Int { @tick.floor().to_int_clamped(-1, 1_000_000) }
+
+pub fn Shot.hour(self) -> F64 { (F64(@plan.opens) + @tick / F64(ticks_per_minute)) / 60.0 }
+
+// Nothing was in the air before the film began.
+pub fn Shot.meters(self, geyser: Geyser, frame_number: Int) -> Int {
+  if @film.get(frame_number) is some(frame) { frame.of(geyser) } else { 0 }
+}
