@@ -11,6 +11,9 @@
   --cream: #fbf1dc;
   --faint: #c4b5bd;
   --ink: #2b2130;
+  --gold: #ffc857;
+  --heron: #7fd4f0;
+  --wren: #ffa987;
 }
 
 body {

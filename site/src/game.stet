@@ -1,5 +1,7 @@
 // The day that's being played, and the clock that drives it.
 import ./rules/day { Day }
+import ./rules/geyser { Geyser }
+import ./rules/grip { Grip }
 import ./rules/week { Plan, Weekday }
 
 // At this rate an hour in the park takes fifteen seconds.
@@ -11,16 +13,52 @@ const longest_frame = 0.25
 pub var plan = Weekday.monday.plan()
 pub var day = Day(@plan.weather, @plan.length)
 pub var is_running = false
+var grip = Grip.open
 
 // The part of the next tick that has already passed.
 var partial_tick = 0.0
 
+pub live held = @grip.held()
 pub live clock = @plan.clock(@day.now())
 
 // The latest frame of the film, and the part of a tick since it was taken.
 pub fn tick_showing() -> F64 { F64(@day.now()) - 1.0 + @partial_tick }
 
 pub fn pause_or_resume() { @is_running = not @is_running }
+
+pub fn press_pointer(geyser: Geyser, event: PointerEvent) {
+  if event.button == 0 {
+    @grip = @grip.press(geyser, :pointer(event.id), event.time_stamp)
+  }
+}
+
+pub fn lift_pointer(event: PointerEvent) {
+  @grip = @grip.lift(:pointer(event.id), event.time_stamp)
+}
+
+pub fn press_key(event: KeyEvent) {
+  geyser = vent_of_key(event.code) else return
+  if event.ctrl or event.alt or event.meta { return }
+  event.prevent_default()
+  if not event.repeat {
+    @grip = @grip.press(geyser, :keyboard(geyser), event.time_stamp)
+  }
+}
+
+pub fn lift_key(event: KeyEvent) {
+  geyser = vent_of_key(event.code) else return
+  @grip = @grip.lift(:keyboard(geyser), event.time_stamp)
+}
+
+table vent_of_key(code: Str) -> Geyser? {
+  "KeyA" or "ArrowLeft"  => Geyser.heron
+  "KeyD" or "ArrowRight" => Geyser.wren
+  else                   => none
+}
+
+pub fn toggle(geyser: Geyser) { @grip = @grip.toggle(geyser) }
+
+pub fn interrupt() { @grip = @grip.interrupt() }
 
 task keep_time {
   run while @is_running and not @day.is_over()
@@ -32,7 +70,7 @@ task keep_time {
     last_frame = now
     while @partial_tick >= 1.0 {
       @partial_tick -= 1.0
-      @day.step(none)
+      @day.step(@held)
     }
   }
 }
@@ -41,5 +79,6 @@ task pause_when_away {
   loop {
     await Window.wait_for(["blur", "visibilitychange"])
     @is_running = false
+    interrupt()
   }
 }

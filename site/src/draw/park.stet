@@ -6,17 +6,19 @@ import ./pen { Pen }
 import ./plume { draw_plume, draw_wisp }
 import ./shot { Shot }
 import ./sky { draw_sky }
+import ./spirit { draw_face }
 import ./stage { Bounds }
 
 pub fn draw_park(pen: Pen, bounds: Bounds, shot: Shot) {
   light = light_at(shot.hour())
   draw_sky(pen, bounds, light, shot.seconds)
   draw_mountains(pen, bounds, light)
+  draw_face(pen, shot, light)
   draw_forest(pen, bounds, light)
   draw_flat(pen, bounds, light)
   for geyser in Geyser.all {
     draw_cone(pen, light, geyser)
-    draw_wisp(pen, shot, light, geyser)
+    if shot.pose.reach.of(geyser) < 0.5 { draw_wisp(pen, shot, light, geyser) }
     draw_plume(pen, shot, light, geyser)
   }
 }

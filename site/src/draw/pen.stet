@@ -85,6 +85,16 @@ pub fn Pen.stroke(self, path: Path2D, width: F64, color: Color) {
   @context.stroke(path)
 }
 
+// A stroke that can't be seen at one x, and is solid from another.
+pub fn Pen.stroke_emerging(self, path: Path2D, width: F64, color: Color, from_x: F64, to_x: F64) {
+  shades = @context.create_linear_gradient(from_x, 0, to_x, 0)
+  shades.add_color_stop(0, color.fade(0.0).css())
+  shades.add_color_stop(1, color.css())
+  @context.stroke_style = shades
+  @context.line_width = width
+  @context.stroke(path)
+}
+
 pub fn Pen.line(self, from: Point, to: Point, width: F64, color: Color) {
   @stroke(through([from, to]), width, color)
 }

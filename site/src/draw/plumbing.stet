@@ -48,12 +48,17 @@ pub fn draw_plumbing(pen: Pen, bounds: Bounds, basin: Basin, seconds: F64) {
   }
 }
 
+// A chamber's pressure, where 1 is what it takes to erupt.
+pub fn load(chamber: Chamber) -> F64 {
+  F64(chamber.pressure()) / F64(chamber.geyser.bursting_pressure)
+}
+
 // The rock round a chamber glows as its pressure nears and passes the bursting point.
 fn draw_strain(pen: Pen, chamber: Chamber, seconds: F64) {
   cave = cave_of(chamber.geyser)
-  load = progress(0.7, 1.4, F64(chamber.pressure()) / F64(chamber.geyser.bursting_pressure))
+  heat = progress(0.7, 1.4, load(chamber))
   throb = if chamber.is_ready() { 0.85 + 0.15 * (seconds * 9.0).sin() } else { 0.85 }
-  pen.glow(cave.x, cave.y, cave.radius_x * 1.6, strain.fade(load * throb * 1.3))
+  pen.glow(cave.x, cave.y, cave.radius_x * 1.6, strain.fade(heat * throb * 1.3))
 }
 
 fn draw_passages(pen: Pen, bounds: Bounds, basin: Basin) {
@@ -88,8 +93,8 @@ fn draw_throat(pen: Pen, chamber: Chamber, seconds: F64) {
   throat = Path2D("M{cave.x} {foot} c-16 -26 14 -44 0 {-foot} V{vent_y + 8.0}")
   pen.stroke(throat, 16.0, wall)
   pen.stroke(throat, 10.0, hollow)
-  load = progress(0.45, 1.0, F64(chamber.pressure()) / F64(chamber.geyser.bursting_pressure))
-  level = if chamber.is_erupting() { vent_y } else { between(foot, vent_y, load) }
+  lift = progress(0.45, 1.0, load(chamber))
+  level = if chamber.is_erupting() { vent_y } else { between(foot, vent_y, lift) }
   pen.inside(below(cave.x - 30.0, cave.x + 30.0, foot + 10.0, _ => level), () => {
     pen.stroke(throat, 10.0, color_of(chamber.water))
     if chamber.is_erupting() {

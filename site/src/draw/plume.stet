@@ -71,7 +71,7 @@ fn draw_steam(pen: Pen, shot: Shot, geyser: Geyser, color: Color) {
     x = (scatter(born, 39) - 0.5) * 44.0 + age * (30.0 + 110.0 * share)
     y = -height * share * 0.85 - age * 50.0
     radius = 14.0 + 14.0 * share + age * 34.0
-    pen.glow(x, y, radius * 1.5, color.fade(0.42 * progress(0.0, 0.1, age) * (1.0 - age).powi(2)))
+    pen.glow(x, y, radius * 1.5, color.fade(0.24 * progress(0.0, 0.1, age) * (1.0 - age).powi(2)))
   }
 }
 

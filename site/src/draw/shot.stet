@@ -3,10 +3,11 @@ import ../rules/day { ticks_per_minute }
 import ../rules/geyser { Geyser }
 import ../rules/week { Plan }
 import ../rules/wish { Frame }
+import ./spirit { Pose }
 
 // `tick` is the frame of the film that's showing, and its fraction is how long it has shown for.
 // `seconds` moves the things that don't stop when the day is paused.
-pub data Shot { plan: read Plan, film: [Frame], tick: F64, seconds: F64 }
+pub data Shot { plan: read Plan, film: [Frame], tick: F64, seconds: F64, pose: Pose = Pose {} }
 
 pub fn Shot.frame_number(self) -> Int { @tick.floor().to_int_clamped(-1, 1_000_000) }
 

@@ -39,4 +39,30 @@ main {
   grid-template-rows: minmax(0, 1fr);
 }
 
-.stage { position: relative; }
+.stage {
+  position: relative;
+  display: grid;
+  grid-template-rows: minmax(0, 1fr) auto;
+}
+
+.picture { position: relative; }
+
+.vents {
+  display: grid;
+  grid-template-columns: repeat(2, minmax(0, 1fr));
+  gap: 0.5rem;
+  padding: 0.5rem;
+}
+
+/* With room to spare beside the chambers, the panels lie over the rock. */
+@media (min-width: 1150px) and (min-aspect-ratio: 29/20) {
+  .vents {
+    position: absolute;
+    inset: auto 0 0;
+    grid-template-columns: repeat(2, 12.5rem);
+    justify-content: space-between;
+    pointer-events: none;
+  }
+
+  .vents > :global(*) { pointer-events: auto; }
+}

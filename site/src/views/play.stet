@@ -2,6 +2,7 @@
 import icons { Icon }
 import ../game
 import ./scene { Scene }
+import ./vents { Vent }
 
 pub view Play() {
   <div class="play">
@@ -11,7 +12,10 @@ pub view Play() {
       <PauseButton/>
     </header>
     <main>
-      <div class="stage"><Scene/></div>
+      <div class="stage">
+        <div class="picture"><Scene/></div>
+        <div class="vents"><Vent geyser={:heron}/><Vent geyser={:wren}/></div>
+      </div>
     </main>
   </div>
 }

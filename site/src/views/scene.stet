@@ -3,6 +3,7 @@ import browser
 import ../draw/cutaway { draw_cutaway, whole_scene }
 import ../draw/pen { pen_for }
 import ../draw/shot { Shot }
+import ../draw/spirit { Pose }
 import ../draw/stage { frame }
 import ../game
 
@@ -11,15 +12,26 @@ pub view Scene() {
     id="scene"
     role="img"
     aria-label="A cutaway of two geysers and the chambers that they share"
+    on.pointerdown={game.press_pointer(
+      if event.x < event.width / 2.0 { :heron } else { :wren },
+      event,
+    )}
+    on.pointermove={}
+    on.pointerup={game.lift_pointer(event)}
+    on.pointercancel={game.interrupt()}
+    on.contextmenu={event.prevent_default()}
     on.mount={await animate(element)}
   ></canvas>
 }
 
 fn animate(canvas: HTMLCanvasElement) {
+  var pose = Pose {}, seconds = 0.0
   loop {
-    seconds = await Window.next_frame() / 1000.0
+    now = await Window.next_frame() / 1000.0
+    pose.ease(game.day.basin, game.held, now - seconds)
+    seconds = now
     pen = pen_for(canvas) else return
-    shot = Shot { plan: game.plan, film: game.day.film, tick: game.tick_showing(), seconds }
+    shot = Shot { plan: game.plan, film: game.day.film, tick: game.tick_showing(), seconds, pose }
     frame(pen, whole_scene, bounds => draw_cutaway(pen, bounds, shot, game.day.basin))
   }
 }

@@ -1,0 +1,79 @@
+import test_tabs { BrowserTab, css, wait }
+import ../helpers { open_monday, scene_color, wait_until }
+import ../rules/geyser { Geyser }
+import ../rules/helpers as rules
+import ../rules/week { Weekday }
+
+with test_tabs
+
+fn held(tab: BrowserTab) -> List<Text> { tab.texts(css(".vent:has(.held) h2")) }
+
+test "the gauges open at each chamber's own heat and weight of water" {
+  tab = open_monday()
+
+  // 2,600 of 3,000 barrels and 1,700 of 2,000, where a full chamber weighs 150 kPa.
+  expect tab.texts(css(".gauge b")) == ["106 °C", "130 kPa", "103 °C", "127 kPa"]
+  expect tab.texts(css(".state")) == ["Warming", "Warming"]
+}
+
+test "a held geyser hurries its neighbor, and blows when it's released" {
+  tab = open_monday()
+  tab.click("Hold Wren")
+  tab.click("Open the park")
+  wait_until(tab, "10:00 am")
+
+  // Left alone, Wren would have gone at 9:39, and Heron not until 10:06.
+  expect tab.texts(css(".state")) == ["Erupting, 26 m", "Straining"]
+  tab.click("Release Wren")
+  wait_until(tab, "10:02 am")
+  meters = rules.play(Weekday.monday.plan(), [(Geyser.wren, 0, 60)]).film[62 * 5 - 1].wren
+  expect meters > 20 and tab.texts(css(".wren .state")) == ["Erupting, {meters} m"]
+}
+
+test "there's only one hand, and it's drawn on the vent that it holds" {
+  tab = open_monday()
+  tab.click("Hold Wren")
+  tab.click("Hold Heron")
+  wait(1s)
+  expect held(tab) == ["Heron"]
+  (left, right) = (scene_color(tab, -205.0, -56.0), scene_color(tab, 205.0, -56.0))
+  expect left.b > left.r + 50 and right.b < right.r
+}
+
+test "a long press on the picture lasts until it's lifted, even over the other geyser" {
+  tab = open_monday()
+  tab.point_at(css("#scene"), 700.0, 200.0)
+  tab.pointer_down()
+  wait(1s)
+  tab.point_at(css("#scene"), 100.0, 200.0)
+  expect held(tab) == ["Wren"]
+  tab.pointer_up()
+  expect held(tab).is_empty()
+}
+
+test "a key holds while it's down, however it repeats, and a tap of it latches" {
+  tab = open_monday()
+  tab.key_down("a")
+  wait(1s)
+  tab.key_repeat("a")
+  expect held(tab) == ["Heron"]
+  tab.key_up("a")
+  expect held(tab).is_empty()
+  tab.press("right")
+  expect held(tab) == ["Wren"]
+  tab.press_in("Release Wren", "enter")
+  expect held(tab).is_empty()
+}
+
+test "a press that's interrupted doesn't leave the vent shut" {
+  tab = open_monday()
+  tab.key_down("d")
+  expect held(tab) == ["Wren"]
+  tab.hide()
+  tab.show()
+  expect held(tab).is_empty()
+  tab.finger_down(css("#scene"), 100.0, 200.0)
+  expect held(tab) == ["Heron"]
+  tab.cancel_touch()
+  expect held(tab).is_empty()
+}
