@@ -19,6 +19,7 @@ var grip = Grip.open
 var partial_tick = 0.0
 
 pub live held = @grip.held()
+pub live granted = @plan.tours.count(tour => tour.is_granted(@day.film))
 pub live clock = @plan.clock(@day.now())
 
 // The latest frame of the film, and the part of a tick since it was taken.

@@ -9,12 +9,14 @@ import ./rock { draw_rock }
 import ./shot { Shot }
 import ./spirit { draw_hand }
 import ./stage { Bounds, rock_bottom, sky_top }
+import ./wishes { draw_wishes }
 
 pub const whole_scene = Bounds { left: -350.0, right: 350.0, top: sky_top, bottom: rock_bottom }
 
 pub fn draw_cutaway(pen: Pen, bounds: Bounds, shot: Shot, basin: Basin) {
   draw_park(pen, bounds, shot)
   draw_rock(pen, bounds, shot.plan.weather.fire, shot.seconds)
-  draw_plumbing(pen, bounds, basin, shot.seconds)
+  draw_plumbing(pen, basin, shot.seconds)
   for geyser in Geyser.all { draw_hand(pen, shot, light_at(shot.hour()), geyser) }
+  draw_wishes(pen, shot)
 }

@@ -8,6 +8,7 @@ import ./shot { Shot }
 import ./sky { draw_sky }
 import ./spirit { draw_face }
 import ./stage { Bounds }
+import ./visitors { draw_bus, draw_party }
 
 pub fn draw_park(pen: Pen, bounds: Bounds, shot: Shot) {
   light = light_at(shot.hour())
@@ -16,6 +17,8 @@ pub fn draw_park(pen: Pen, bounds: Bounds, shot: Shot) {
   draw_face(pen, shot, light)
   draw_forest(pen, bounds, light)
   draw_flat(pen, bounds, light)
+  for index, tour in shot.plan.tours { draw_bus(pen, shot, light, index, tour) }
+  for index, tour in shot.plan.tours { draw_party(pen, shot, light, index, tour) }
   for geyser in Geyser.all {
     draw_cone(pen, light, geyser)
     if shot.pose.reach.of(geyser) < 0.5 { draw_wisp(pen, shot, light, geyser) }

@@ -7,7 +7,7 @@ import ../rules/geyser { Geyser }
 import ../rules/water { Water, degree }
 import ./color { Color, between, cream, ink, progress, ramp, rgb, white }
 import ./pen { Pen, below, scatter, through }
-import ./stage { Bounds, vent_x, vent_y }
+import ./stage { vent_x, vent_y }
 
 data Cave { x: F64, y: F64, radius_x: F64, radius_y: F64 }
 
@@ -34,9 +34,9 @@ const water_colors: List<(F64, Color)> = [
 
 fn color_of(water: Water) -> Color { ramp(water_colors, F64(water.temperature) / F64(degree)) }
 
-pub fn draw_plumbing(pen: Pen, bounds: Bounds, basin: Basin, seconds: F64) {
+pub fn draw_plumbing(pen: Pen, basin: Basin, seconds: F64) {
   for geyser in Geyser.all { draw_strain(pen, basin.chambers.of(geyser), seconds) }
-  draw_passages(pen, bounds, basin)
+  draw_passages(pen, basin)
   for geyser in Geyser.all { draw_throat(pen, basin.chambers.of(geyser), seconds) }
   draw_cave(pen, kettle, basin.kettle, kettle_capacity, 0.0, seconds)
   draw_name(pen, kettle, "The Kettle", basin.kettle)
@@ -61,14 +61,14 @@ fn draw_strain(pen: Pen, chamber: Chamber, seconds: F64) {
   pen.glow(cave.x, cave.y, cave.radius_x * 1.6, strain.fade(heat * throb * 1.3))
 }
 
-fn draw_passages(pen: Pen, bounds: Bounds, basin: Basin) {
+fn draw_passages(pen: Pen, basin: Basin) {
   ledger = basin.ledger
   spring = Path2D("M-1400 280 C-900 250 -700 290 -520 262 S-300 282 -130 256")
   creek = Path2D("M125 232 C260 226 330 280 520 258 S900 290 1400 270")
   draw_passage(pen, spring, 11.0, water_colors[0].1, F64(ledger.entered) * 0.14)
   draw_passage(pen, creek, 7.0, color_of(basin.kettle), F64(ledger.spilled) * 0.14)
-  pen.write("Spring →", max(bounds.left + 62.0, -300.0), 244.0, 15.0, cream.fade(0.8))
-  pen.write("Creek →", min(bounds.right - 62.0, 300.0), 228.0, 15.0, cream.fade(0.8))
+  pen.write("Spring →", -195.0, 287.0, 15.0, cream.fade(0.8))
+  pen.write("Creek →", 195.0, 259.0, 15.0, cream.fade(0.8))
 
   to_heron = Path2D("M-85 225 C-100 195 -170 225 -185 180")
   to_wren = Path2D("M85 225 C100 180 170 215 190 160")

@@ -1,6 +1,7 @@
 // All that's needed to paint the park above ground at one moment, whether now or for a postcard.
 import ../rules/day { ticks_per_minute }
 import ../rules/geyser { Geyser }
+import ../rules/tour { Tour }
 import ../rules/week { Plan }
 import ../rules/wish { Frame }
 import ./spirit { Pose }
@@ -16,4 +17,8 @@ pub fn Shot.hour(self) -> F64 { (F64(@plan.opens) + @tick / F64(ticks_per_minute
 // Nothing was in the air before the film began.
 pub fn Shot.meters(self, geyser: Geyser, frame_number: Int) -> Int {
   if @film.get(frame_number) is some(frame) { frame.of(geyser) } else { 0 }
+}
+
+pub fn Shot.has_granted(self, tour: Tour) -> Bool {
+  tour.is_granted(@film[..(@frame_number() + 1).clamp(0, @film.size)])
 }

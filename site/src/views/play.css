@@ -36,7 +36,15 @@ h1 small {
 
 main {
   display: grid;
-  grid-template-rows: minmax(0, 1fr);
+  grid-template: minmax(0, 1fr) / minmax(0, 1fr) 19.5rem;
+}
+
+aside {
+  display: grid;
+  align-content: start;
+  gap: 1rem;
+  padding: 0.25rem 0.75rem 0.75rem;
+  overflow-y: auto;
 }
 
 .stage {

@@ -2,6 +2,7 @@
 import icons { Icon }
 import ../game
 import ./scene { Scene }
+import ./tours { Tours }
 import ./vents { Vent }
 
 pub view Play() {
@@ -16,6 +17,7 @@ pub view Play() {
         <div class="picture"><Scene/></div>
         <div class="vents"><Vent geyser={:heron}/><Vent geyser={:wren}/></div>
       </div>
+      <aside><Tours/></aside>
     </main>
   </div>
 }

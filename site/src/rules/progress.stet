@@ -1,0 +1,66 @@
+// How a tour's visit is going, in words.
+import ./day { ticks_per_minute }
+import ./geyser { Geyser }
+import ./tour { Tour }
+import ./week { Plan }
+import ./wish { Frame, Wish, has_played_alone }
+
+pub type Standing = expected | watching | granted | missed
+
+// A tour is watching from the moment that the clock shows its arrival.
+pub fn standing_of(tour: Tour, film: [Frame]) -> Standing {
+  claim (result == :granted) == tour.is_granted(film)
+  claim if result == :missed { film.size >= tour.leaves }
+
+  if tour.is_granted(film) { return :granted }
+  if film.size < tour.arrives {
+    :expected
+  } else if film.size < tour.leaves {
+    :watching
+  } else {
+    :missed
+  }
+}
+
+pub fn describe_wish(wish: Wish) -> Text {
+  match wish {
+    :tall(geyser, meters) => "{geyser.title} at {meters} m"
+    :alternating => "One, then the other"
+    :together => "Both together"
+  }
+}
+
+pub fn describe_visit(plan: Plan, tour: Tour, film: [Frame]) -> Text {
+  if tour.verdict(film) is :granted(tick) { return "Granted at {plan.clock(tick)}" }
+  match standing_of(tour, film) {
+    :expected => "Due in {span(tour.arrives - film.size)}"
+    :watching => "Here for {span(tour.leaves - film.size)}. {so_far(tour.wish, tour.seen(film))}"
+    else => if tour.verdict(film) == :glimpsed {
+      "Left without their wish"
+    } else {
+      "Left, and saw nothing"
+    }
+  }
+}
+
+fn so_far(wish: Wish, seen: [Frame]) -> Text {
+  match wish {
+    :tall(geyser, _) => "Best so far: {tallest(geyser, seen)} m."
+    :together => "It has to last 3 min."
+    :alternating => match Geyser.all.first_where(geyser => has_played_alone(geyser, seen)) {
+      some(first) => "Now {first.neighbor().title}, alone."
+      none => "Each alone, for 3 min."
+    }
+  }
+}
+
+pub fn tallest(geyser: Geyser, seen: [Frame]) -> Int {
+  seen.map(frame => frame.of(geyser)).max() else 0
+}
+
+// A part of a minute counts as a whole one, so that a countdown never shows zero.
+pub fn span(ticks: Int) -> Text {
+  minutes = ticks.ceil_div(ticks_per_minute)
+  if minutes < 60 { return "{minutes} min" }
+  if minutes % 60 == 0 { "{minutes / 60} h" } else { "{minutes / 60} h {minutes % 60} min" }
+}

@@ -1,0 +1,42 @@
+// The day's bookings, and how each visit is going.
+import icons { Icon }
+import ../game
+import ../rules/progress { describe_visit, describe_wish, standing_of }
+import ../rules/tour { Tour }
+
+pub view Tours() {
+  <section aria-label="Tours">
+    <header>
+      <h2>"Today's tours"</h2>
+      <span class="score" role="status">"{game.granted} of {game.plan.tours.size} granted"</span>
+    </header>
+    <ol>
+      for tour in game.plan.tours key tour.arrives { <Booking tour={tour}/> }
+    </ol>
+  </section>
+}
+
+view Booking(tour: Tour) {
+  live standing = standing_of(tour, game.day.film)
+
+  <li class="tour {@standing.name}">
+    <span class="sign"><Sign tour={tour} is_granted={@standing == :granted}/></span>
+    <div>
+      <b class="wish">{describe_wish(tour.wish)}</b>
+      <span class="party">"{tour.name}, {game.plan.clock(tour.arrives)}"</span>
+      <span class="visit">{describe_visit(game.plan, tour, game.day.film)}</span>
+    </div>
+  </li>
+}
+
+view Sign(tour: Tour, is_granted: Bool) {
+  if is_granted {
+    <Icon name={icons.star}/>
+  } else {
+    match tour.wish {
+      :tall(geyser, _) => <span class={geyser.name}><Icon name={icons.arrow_up_to_line}/></span>
+      :alternating => <Icon name={icons.arrow_right_left}/>
+      :together => <Icon name={icons.plus}/>
+    }
+  }
+}

@@ -1,0 +1,47 @@
+import test_tabs { BrowserTab, css }
+import ../helpers { open_monday, scene_color, wait_until }
+
+with test_tabs
+
+fn first_visit(tab: BrowserTab) -> Text { tab.texts(css(".visit"))[0] }
+
+// The bubble over the first party is dark, and turns gold.
+fn bubble(tab: BrowserTab) -> Str {
+  color = scene_color(tab, -89.0, -124.0)
+  if color.r > 240 { "gold" } else if color.r < 70 and color.g < 60 { "dark" } else { "none" }
+}
+
+test "the day's bookings are listed in order" {
+  tab = open_monday()
+  expect tab.texts(css(".wish")) == ["Wren at 26 m", "Both together", "One, then the other"]
+  expect tab.texts(css(".party"))
+    == ["The Okafor family, 10:00 am", "Pine Creek School, 11:40 am", "The Sketching Club, 1:40 pm"]
+  expect tab.texts(css(".visit")) == ["Due in 1 h", "Due in 2 h 40 min", "Due in 4 h 40 min"]
+}
+
+test "a tall plume while the family is here grants its wish" {
+  tab = open_monday()
+  tab.click("Hold Wren")
+  tab.click("Open the park")
+  wait_until(tab, "9:59 am")
+  expect bubble(tab) == "none"
+  wait_until(tab, "10:10 am")
+  expect first_visit(tab) == "Here for 40 min. Best so far: 0 m." and bubble(tab) == "dark"
+  tab.click("Release Wren")
+  wait_until(tab, "10:12 am")
+  expect first_visit(tab) == "Granted at 10:10 am" and bubble(tab) == "gold"
+  expect tab.is_visible("1 of 3 granted")
+}
+
+test "a tall plume before the family comes doesn't count" {
+  tab = open_monday()
+  tab.click("Hold Wren")
+  tab.click("Open the park")
+  wait_until(tab, "9:50 am")
+  tab.click("Release Wren")
+  wait_until(tab, "9:51 am")
+  expect tab.texts(css(".wren .state")) == ["Erupting, 26 m"]
+  wait_until(tab, "10:51 am")
+  expect first_visit(tab) == "Left without their wish" and bubble(tab) == "none"
+  expect tab.is_visible("0 of 3 granted")
+}
