@@ -1,5 +1,6 @@
 // The day that's being played, and the clock that drives it.
 import ./rules/day { Day }
+import ./rules/forecast { forecast, height_if_released }
 import ./rules/geyser { Geyser }
 import ./rules/grip { Grip }
 import ./rules/week { Plan, Weekday }
@@ -20,6 +21,14 @@ var partial_tick = 0.0
 
 pub live held = @grip.held()
 pub live granted = @plan.tours.count(tour => tour.is_granted(@day.film))
+pub live ahead = forecast(@day, @held)
+
+pub live promised_height = if @held is some(geyser) {
+  height_if_released(@day, geyser)
+} else {
+  none
+}
+
 pub live clock = @plan.clock(@day.now())
 
 // The latest frame of the film, and the part of a tick since it was taken.

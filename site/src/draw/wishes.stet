@@ -42,8 +42,13 @@ fn next_height(shot: Shot, geyser: Geyser) -> Int? {
   none
 }
 
+// How high a held geyser would go if it were released now.
+pub fn draw_promise(pen: Pen, geyser: Geyser, meters: Int) {
+  draw_mark(pen, geyser, meters, "now {meters} m", color_of(geyser), -1.0)
+}
+
 // A dotted line at a height over a vent. Its label is on the outer side if `side` is 1.
-pub fn draw_mark(pen: Pen, geyser: Geyser, meters: Int, label: Str, color: Color, side: F64) {
+fn draw_mark(pen: Pen, geyser: Geyser, meters: Int, label: Str, color: Color, side: F64) {
   (x, y) = (vent_x(geyser), vent_y - F64(meters) * meter)
   line = through([(x - 44.0, y), (x + 44.0, y)])
   pen.stroke(line, 7.0, ink.fade(0.5))

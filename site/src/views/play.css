@@ -36,10 +36,11 @@ h1 small {
 
 main {
   display: grid;
-  grid-template: minmax(0, 1fr) / minmax(0, 1fr) 19.5rem;
+  grid-template: minmax(0, 1fr) auto / minmax(0, 1fr) 19.5rem;
 }
 
 aside {
+  grid-area: 1 / 2 / span 2;
   display: grid;
   align-content: start;
   gap: 1rem;

@@ -2,6 +2,7 @@
 import icons { Icon }
 import ../game
 import ./scene { Scene }
+import ./timeline { Timeline }
 import ./tours { Tours }
 import ./vents { Vent }
 
@@ -17,6 +18,7 @@ pub view Play() {
         <div class="picture"><Scene/></div>
         <div class="vents"><Vent geyser={:heron}/><Vent geyser={:wren}/></div>
       </div>
+      <Timeline/>
       <aside><Tours/></aside>
     </main>
   </div>

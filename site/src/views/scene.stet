@@ -5,6 +5,7 @@ import ../draw/pen { pen_for }
 import ../draw/shot { Shot }
 import ../draw/spirit { Pose }
 import ../draw/stage { frame }
+import ../draw/wishes { draw_promise }
 import ../game
 
 pub view Scene() {
@@ -32,6 +33,11 @@ fn animate(canvas: HTMLCanvasElement) {
     seconds = now
     pen = pen_for(canvas) else return
     shot = Shot { plan: game.plan, film: game.day.film, tick: game.tick_showing(), seconds, pose }
-    frame(pen, whole_scene, bounds => draw_cutaway(pen, bounds, shot, game.day.basin))
+    frame(pen, whole_scene, bounds => {
+      draw_cutaway(pen, bounds, shot, game.day.basin)
+      if game.held is some(geyser) and game.promised_height is some(meters) {
+        draw_promise(pen, geyser, meters)
+      }
+    })
   }
 }

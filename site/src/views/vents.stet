@@ -35,10 +35,8 @@ pub view Vent(geyser: Geyser) {
 
 fn state_of(chamber: Chamber, is_held: Bool) -> Text {
   if chamber.is_erupting() { return "Erupting, {chamber.plume} m" }
-  if chamber.is_ready() {
-    return if is_held { "Straining" } else { "About to blow" }
-  }
-
+  if is_held and game.promised_height is some(meters) { return "Ready for {meters} m" }
+  if chamber.is_ready() { return "About to blow" }
   if chamber.is_boiling() { "Boiling" } else { "Warming" }
 }
 

@@ -23,7 +23,7 @@ test "a held geyser hurries its neighbor, and blows when it's released" {
   wait_until(tab, "10:00 am")
 
   // Left alone, Wren would have gone at 9:39, and Heron not until 10:06.
-  expect tab.texts(css(".state")) == ["Erupting, 26 m", "Straining"]
+  expect tab.texts(css(".state")) == ["Erupting, 26 m", "Ready for 30 m"]
   tab.click("Release Wren")
   wait_until(tab, "10:02 am")
   meters = rules.play(Weekday.monday.plan(), [(Geyser.wren, 0, 60)]).film[62 * 5 - 1].wren

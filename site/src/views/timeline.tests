@@ -1,0 +1,65 @@
+import test_tabs { BrowserTab, TestColor, css, wait }
+import ../helpers { open_monday, scene_color, wait_until }
+import ../rules/geyser { Geyser }
+import ../rules/helpers as rules
+import ../rules/week { Weekday }
+
+with test_tabs
+
+// Monday's 360 minutes run between margins of 50 and 18 pixels, and the line is 58 from the top.
+fn color(tab: BrowserTab, minute: Int, above_line: F64) -> TestColor {
+  width = tab.bounding_box(css("#timeline")).width
+  tab.color_at(css("#timeline"), 50.0 + (width - 68.0) * F64(minute) / 360.0, 58.0 - above_line)
+}
+
+const heron = TestColor { r: 0x7f, g: 0xd4, b: 0xf0, a: 255 }
+const wren = TestColor { r: 0xff, g: 0xa9, b: 0x87, a: 255 }
+const hand = TestColor { r: 0x8f, g: 0x9d, b: 0xe0, a: 255 }
+const blank = TestColor { r: 0x21, g: 0x1a, b: 0x27, a: 255 }
+
+test "eruptions and holds are charted at their times, on their own sides of the line" {
+  tab = open_monday()
+  tab.click("Open the park")
+  wait_until(tab, "10:25 am")
+  tab.click("Hold Heron")
+  wait_until(tab, "10:40 am")
+
+  // Wren played from 9:39 to 9:52, and Heron from 10:06 to 10:23.
+  expect color(tab, 43, -6.0) == wren and color(tab, 43, 6.0) == blank
+  expect color(tab, 70, 12.0) == heron and color(tab, 30, -6.0) == blank
+  expect color(tab, 92, 3.0) == hand and color(tab, 92, -3.0) != hand
+}
+
+test "a visit is shaded from its arrival to its departure" {
+  tab = open_monday()
+  wait(1s)
+  expect [158, 162, 218, 222].map(minute => color(tab, minute, 30.0) == blank)
+    == [true, false, false, true]
+}
+
+test "the forecast follows the hand, even before the park opens" {
+  tab = open_monday()
+  wait(1s)
+  expect color(tab, 52, -5.0).r > 70
+  tab.click("Hold Wren")
+  wait(1s)
+  expect color(tab, 52, -5.0) == blank
+}
+
+test "a straining geyser says how high it would go, and then goes that high" {
+  tab = open_monday()
+  tab.click("Hold Wren")
+  tab.click("Open the park")
+  wait_until(tab, "10:10 am")
+  film = rules.play(Weekday.monday.plan(), [(Geyser.wren, 0, 70)], minutes: 80).film
+  expect film.map(frame => frame.wren).max() == 32
+  expect tab.texts(css(".wren .state")) == ["Ready for 32 m"]
+
+  // The mark is a row of dots, which are 8 units apart.
+  expect List
+    .filled_by(8, i => 165.0 + F64(i))
+    .any(x => scene_color(tab, x, -34.0 - 32.0 * 7.4).r > 200)
+  tab.click("Release Wren")
+  wait_until(tab, "10:20 am")
+  expect color(tab, 71, -20.0) == wren and color(tab, 71, -25.0) != wren
+}
