@@ -1,6 +1,7 @@
 // The screen on which a day is played.
 import icons { Icon }
 import ../game
+import ./ledger { Ledger }
 import ./scene { Scene }
 import ./timeline { Timeline }
 import ./tours { Tours }
@@ -19,7 +20,7 @@ pub view Play() {
         <div class="vents"><Vent geyser={:heron}/><Vent geyser={:wren}/></div>
       </div>
       <Timeline/>
-      <aside><Tours/></aside>
+      <aside><Tours/><Ledger basin={game.day.basin}/></aside>
     </main>
   </div>
 }
