@@ -22,6 +22,7 @@ pub data Plan {
   length: Size,
   weather: Weather,
   tours: List<Tour>,
+  is_coached: Bool = false,
 } where tours.all(tour => tour.leaves <= length)
 
 // The time of day at a tick, such as "2:05 pm".
@@ -58,6 +59,7 @@ const monday = Plan {
   opens: 9 * 60,
   length: 6 * ticks_per_hour,
   weather: Weather { seed: 6 },
+  is_coached: true,
   tours: [
     booking("The Okafor family", 4, :tall(:wren, 26), 60, 110),
     booking("Pine Creek School", 9, :together, 160, 220),
@@ -71,6 +73,7 @@ const tuesday = Plan {
   opens: 8 * 60,
   length: 8 * ticks_per_hour,
   weather: Weather { seed: 53 },
+  is_coached: true,
   tours: [
     booking("Silver Line Coaches", 10, :tall(:heron, 40), 90, 140),
     booking("The Lindqvist twins", 2, :together, 195, 250),

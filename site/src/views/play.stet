@@ -2,6 +2,7 @@
 import icons { Icon }
 import ../game
 import ./ledger { Ledger }
+import ./radio { Radio }
 import ./scene { Scene }
 import ./timeline { Timeline }
 import ./tours { Tours }
@@ -16,6 +17,7 @@ pub view Play() {
     </header>
     <main>
       <div class="stage">
+        <Radio/>
         <div class="picture"><Scene/></div>
         <div class="vents"><Vent geyser={:heron}/><Vent geyser={:wren}/></div>
       </div>

@@ -1,0 +1,76 @@
+// The ranger's coaching. It thinks about one party at a time, which is enough for the first two
+// days.
+import ./day { Day, ticks_per_minute }
+import ./forecast { height_if_released }
+import ./geyser { Geyser }
+import ./tour { Tour }
+import ./wish { has_played_alone }
+
+pub type Step = rest(why: Text) | hold(geyser: Geyser, why: Text, until: Text) | release(why: Text)
+
+// How long before a party is due to begin getting ready for it.
+const lead_for_height = 60 * ticks_per_minute
+const lead_for_pair = 50 * ticks_per_minute
+
+pub fn next_step(tours: [Tour], day: Day) -> Step {
+  tour = tours.first_where(it => day.now() < it.leaves and not it.is_granted(day.film))
+    else return :rest("That's everyone for today.")
+  lead = if tour.wish is :tall(_, _) { lead_for_height } else { lead_for_pair }
+  if tour.arrives - day.now() > lead {
+    return :rest("Nothing to do yet. Let the chambers fill and warm.")
+  }
+
+  match tour.wish {
+    :tall(geyser, meters) => for_height(tour, day, geyser, meters)
+    :together => for_together(tour, day)
+    :alternating => for_alternating(tour, day)
+  }
+}
+
+fn for_height(tour: Tour, day: Day, geyser: Geyser, meters: Int) -> Step {
+  if day.basin.chambers.of(geyser).is_erupting() { return :rest("Let {geyser.title} play.") }
+  if tour.is_present(day.now()) and (height_if_released(day, geyser) else 0) >= meters {
+    return :release("They're here, and it's ready.")
+  }
+
+  :hold(
+    geyser,
+    "The longer it strains, the higher it goes.",
+    "they're here and it's ready for {meters} m",
+  )
+}
+
+fn for_together(tour: Tour, day: Day) -> Step {
+  (heron, wren) = (day.basin.chambers.heron, day.basin.chambers.wren)
+  if heron.is_erupting() { return :rest("Let Heron play.") }
+  if tour.is_present(day.now()) and wren.is_erupting() and heron.is_ready() {
+    return :release("Wren is up, and they want both.")
+  }
+
+  :hold(:heron, "It will wait, and its hot water will hurry Wren.", "Wren erupts in front of them")
+}
+
+fn for_alternating(tour: Tour, day: Day) -> Step {
+  (heron, wren) = (day.basin.chambers.heron, day.basin.chambers.wren)
+  if heron.is_erupting() { return :rest("Let Heron play.") }
+  if has_played_alone(:wren, tour.seen(day.film)) and not wren.is_erupting() {
+    return :release("Wren has had its turn.")
+  }
+
+  :hold(:heron, "The next party wants them to take turns.", "they've seen Wren play and stop")
+}
+
+pub fn Step.vent(self) -> Geyser? {
+  if self is :hold(geyser, _, _) { geyser } else { none }
+}
+
+pub fn Step.words(self, held: Geyser?) -> Text {
+  match (self, held) {
+    (:hold(geyser, _, until), some(shut)) if shut == geyser =>
+      "Keep holding {geyser.title} until {until}."
+    (:hold(geyser, why, _), _) => "Hold {geyser.title} shut. {why}"
+    (:release(why), some(shut)) => "{why} Release {shut.title} now!"
+    (:rest(why), some(shut)) => "You can release {shut.title}. {why}"
+    (:release(why) | :rest(why), none) => why
+  }
+}

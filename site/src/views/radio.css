@@ -1,0 +1,20 @@
+.radio {
+  display: flex;
+  align-items: center;
+  justify-content: center;
+  gap: 0.6rem;
+  min-height: 2.4rem;
+  margin: 0;
+  padding: 0.25rem 1rem;
+  background: var(--panel);
+  line-height: 1.25;
+  transition: background 0.2s;
+}
+
+.radio :global(svg) { flex: none; }
+
+.urgent {
+  color: var(--ink);
+  background: var(--gold);
+  font-weight: 600;
+}

@@ -1,0 +1,21 @@
+import test_tabs { css }
+import ../helpers { open_monday, wait_until }
+
+with test_tabs
+
+test "doing what the ranger says grants the first wish" {
+  tab = open_monday()
+  expect tab.texts(css(".radio.urgent"))
+    == ["Hold Wren shut. The longer it strains, the higher it goes."]
+  tab.click("Hold Wren")
+  tab.click("Open the park")
+  wait_until(tab, "9:59 am")
+  expect tab.texts(css(".radio:not(.urgent)"))
+    == ["Keep holding Wren until they're here and it's ready for 26 m."]
+  wait_until(tab, "10:01 am")
+  expect tab.texts(css(".radio.urgent")) == ["They're here, and it's ready. Release Wren now!"]
+  tab.click("Release Wren")
+  wait_until(tab, "10:03 am")
+  expect tab.is_visible("1 of 3 granted")
+  expect tab.texts(css(".radio")) == ["Nothing to do yet. Let the chambers fill and warm."]
+}
