@@ -7,6 +7,7 @@ import ./rules/week { Plan, Weekday }
 
 // At this rate an hour in the park takes fifteen seconds.
 const ticks_per_second = 20.0
+const fast_forward = 3.0
 
 // After a longer gap between frames, the day falls behind and doesn't leap.
 const longest_frame = 0.25
@@ -14,6 +15,7 @@ const longest_frame = 0.25
 pub var plan = Weekday.monday.plan()
 pub var day = Day(@plan.weather, @plan.length)
 pub var is_running = false
+pub var is_fast = false
 var grip = Grip.open
 
 // The part of the next tick that has already passed.
@@ -35,6 +37,19 @@ pub live clock = @plan.clock(@day.now())
 pub fn tick_showing() -> F64 { F64(@day.now()) - 1.0 + @partial_tick }
 
 pub fn pause_or_resume() { @is_running = not @is_running }
+
+pub fn change_speed() { @is_fast = not @is_fast }
+
+// For when the player's attention is somewhere else.
+pub fn stand_by() {
+  @is_running = false
+  interrupt()
+}
+
+pub fn play_again() {
+  @day = Day(@plan.weather, @plan.length)
+  (@is_running, @is_fast, @grip, @partial_tick) = (false, false, Grip.open, 0.0)
+}
 
 pub fn press_pointer(geyser: Geyser, event: PointerEvent) {
   if event.button == 0 {
@@ -76,7 +91,8 @@ task keep_time {
   var last_frame = await Window.next_frame()
   loop {
     now = await Window.next_frame()
-    @partial_tick += min((now - last_frame) / 1000.0, longest_frame) * ticks_per_second
+    speed = if @is_fast { fast_forward } else { 1.0 }
+    @partial_tick += min((now - last_frame) / 1000.0, longest_frame) * ticks_per_second * speed
     last_frame = now
     while @partial_tick >= 1.0 {
       @partial_tick -= 1.0
@@ -88,7 +104,6 @@ task keep_time {
 task pause_when_away {
   loop {
     await Window.wait_for(["blur", "visibilitychange"])
-    @is_running = false
-    interrupt()
+    stand_by()
   }
 }

@@ -32,8 +32,6 @@ h1 small {
   white-space: nowrap;
 }
 
-.pause { min-width: 9.5rem; }
-
 main {
   display: grid;
   grid-template: minmax(0, 1fr) auto / minmax(0, 1fr) 19.5rem;

@@ -1,6 +1,6 @@
 // The screen on which a day is played.
-import icons { Icon }
 import ../game
+import ./controls { Controls }
 import ./ledger { Ledger }
 import ./radio { Radio }
 import ./scene { Scene }
@@ -13,7 +13,7 @@ pub view Play() {
     <header>
       <h1>"Monday" <small>{game.plan.theme}</small></h1>
       <span class="clock" role="timer">{game.clock}</span>
-      <PauseButton/>
+      <Controls/>
     </header>
     <main>
       <div class="stage">
@@ -25,16 +25,4 @@ pub view Play() {
       <aside><Tours/><Ledger basin={game.day.basin}/></aside>
     </main>
   </div>
-}
-
-view PauseButton() {
-  <button class="pause" class.primary={not game.is_running} on.click={game.pause_or_resume()}>
-    if game.is_running {
-      <Icon name={icons.pause}/>
-      "Pause"
-    } else {
-      <Icon name={icons.play}/>
-      if game.day.now() == 0 { "Open the park" } else { "Resume" }
-    }
-  </button>
 }

@@ -1,0 +1,81 @@
+// The buttons along the top of a day, and the keys that do the same things.
+import icons { Icon }
+import widgets/dialog
+import widgets/shortcuts { Command }
+import ../game
+import ./help { Help }
+
+pub type Order = pause | hurry | restart | help
+
+const commands: List<Command<Order>> = [
+  Command { id: :pause, label: "Pause or resume", keys: "p" },
+  Command { id: :hurry, label: "Fast forward", keys: "f" },
+  Command { id: :restart, label: "Start the day over", keys: "r" },
+  Command { id: :help, label: "How to play", keys: "?" },
+]
+
+var listener = shortcuts.Listener()
+var shows_help = false
+
+pub fn press_key(event: KeyEvent) {
+  game.press_key(event)
+  if not event.repeat and @listener.press(event, commands) is some(order) { obey(order) }
+}
+
+fn obey(order: Order) {
+  match order {
+    :pause => game.pause_or_resume()
+    :hurry => game.change_speed()
+    :restart => start_over()
+    :help => {
+      game.stand_by()
+      @shows_help = true
+    }
+  }
+}
+
+action start_over() {
+  skip if running
+
+  if await may_abandon("Start the day over?", "Start over") { game.play_again() }
+}
+
+fn may_abandon(question: Str, accept: Str) -> Bool {
+  if game.day.now() == 0 { return true }
+  game.stand_by()
+  await dialog.confirm(question, detail: "Today's eruptions will be forgotten.", accept: accept)
+}
+
+pub view Controls() {
+  <div class="controls">
+    <Tool label="How to play" on.click={obey(:help)}>
+      <Icon name={icons.circle_question_mark}/>
+    </Tool>
+    <Tool label="Start the day over" on.click={obey(:restart)}>
+      <Icon name={icons.rotate_ccw}/>
+    </Tool>
+    <Tool label="Fast forward" aria-pressed={game.is_fast} on.click={obey(:hurry)}>
+      <Icon name={icons.fast_forward}/>
+    </Tool>
+    <PauseButton/>
+  </div>
+  if @shows_help {
+    <Help on.close={@shows_help = false}><shortcuts.Sheet commands={commands}/></Help>
+  }
+}
+
+view Tool(label: Str, children: view(), ...button) {
+  <button class="ghost icon" aria-label={label} data-tip={label} ...>children()</button>
+}
+
+view PauseButton() {
+  <button class="pause" class.primary={not game.is_running} on.click={obey(:pause)}>
+    if game.is_running {
+      <Icon name={icons.pause}/>
+      "Pause"
+    } else {
+      <Icon name={icons.play}/>
+      if game.day.now() == 0 { "Open the park" } else { "Resume" }
+    }
+  </button>
+}

@@ -1,0 +1,47 @@
+import test_tabs { css, role, wait }
+import ../helpers { clock, open_monday, wait_until }
+
+with test_tabs
+
+test "fast forward is three times as fast, until it's pressed again" {
+  tab = open_monday()
+  tab.press("p")
+  wait_until(tab, "9:05 am")
+  tab.press("f")
+  wait(2s)
+  expect clock(tab) == "9:29 am"
+  tab.click("Fast forward")
+  wait(2s)
+  expect clock(tab) == "9:37 am"
+}
+
+test "starting over asks first, and then forgets the day and the hand" {
+  tab = open_monday()
+  tab.click("Hold Heron")
+  tab.click("Open the park")
+  wait_until(tab, "9:20 am")
+  tab.click("Start the day over")
+  wait(3s)
+  tab.click("Cancel")
+  expect clock(tab) == "9:20 am" and tab.is_visible("Release Heron")
+  tab.press("r")
+  tab.click("Start over")
+  expect clock(tab) == "9:00 am"
+    and tab.is_visible("Hold Heron")
+    and tab.is_visible("Open the park")
+  expect tab.texts(css(".ledger .total")) == ["8,100", "8,100"]
+}
+
+test "the help pauses the day, and ends a press that it interrupts" {
+  tab = open_monday()
+  tab.click("Open the park")
+  wait_until(tab, "9:05 am")
+  tab.key_down("a")
+  tab.click("How to play")
+  wait(3s)
+  tab.key_up("a")
+  tab.press("d")
+  expect tab.is_visible(role(:dialog, "How to play"))
+  tab.click("Close")
+  expect clock(tab) == "9:05 am" and tab.count(css(".vent .held")) == 0
+}

@@ -1,0 +1,34 @@
+// How to play.
+import widgets/dialog
+
+pub view Help(on.close, children: view()) {
+  <dialog.Dialog class="help" aria-label="How to play" on.close={on.close()}>
+    <h2 tabindex="-1" autofocus>"How to play"</h2>
+    <p>
+      "You're the spirit of the mountain, and you have one hand. Press on a geyser to hold its vent "
+      "shut, or tap it to leave your hand there. The keys are A and D, or the left and right arrows."
+    </p>
+    <h3>"The geysers"</h3>
+    <ul>
+      <li>"One erupts when its heat and its pressure have both passed their notches."</li>
+      <li>"A held one waits and builds pressure, so it goes higher when you let go."</li>
+      <li>"Meanwhile its steam pushes hot water through the crack, which hurries the other."</li>
+      <li>"An eruption drains and cools the chambers of both. Holding one cuts it short."</li>
+    </ul>
+    <h3>"The wishes"</h3>
+    <ul>
+      <li><b>"A tall plume"</b>" has to reach its height, from the geyser that's named."</li>
+      <li><b>"Both together"</b>" has to last three minutes."</li>
+      <li>
+        <b>"One, then the other"</b>
+        " is three minutes of each alone, in either order, with no overlap in between."
+      </li>
+    </ul>
+    <p>
+      "A party counts only what it's there to see. The dotted shapes on the chart are the ranger's "
+      "guess at the next 90 minutes, if your hand stays where it is."
+    </p>
+    children()
+    <footer><button class="primary" on.click={on.close()}>"Close"</button></footer>
+  </dialog.Dialog>
+}
