@@ -22,6 +22,7 @@ body {
 }
 
 body > .dark {
+  min-height: 100dvh;
   color: var(--cream);
   background: var(--night);
 }

@@ -29,3 +29,9 @@ pub fn scene_color(tab: BrowserTab, x: F64, y: F64) -> TestColor {
   scale = box.height / 760.0
   tab.color_at(css("#scene"), box.width / 2.0 + x * scale, (y + 440.0) * scale)
 }
+
+// Fast forward takes a day of eight hours in forty seconds.
+pub fn finish_day(tab: BrowserTab) {
+  tab.click("Fast forward")
+  wait(41s)
+}

@@ -4,18 +4,11 @@ import ./tour { Tour }
 import ./weather { Weather }
 import ./wish { Wish }
 
-pub table Weekday | title: Str {
-  monday          | "Monday"
-  tuesday         | "Tuesday"
-  wednesday       | "Wednesday"
-  thursday        | "Thursday"
-  friday          | "Friday"
-  saturday        | "Saturday"
-  sunday          | "Sunday"
-}
+pub type Weekday = monday | tuesday | wednesday | thursday | friday | saturday | sunday
 
 // The park opens at the minute `opens` after midnight, and stays open for `length` ticks.
 pub data Plan {
+  title: Text,
   theme: Text,
   outlook: Text,
   opens: Int,
@@ -54,6 +47,7 @@ fn booking(name: Str, people: Int, wish: Wish, from: Size, to: Size) -> Tour {
 const ticks_per_hour = 60 * ticks_per_minute
 
 const monday = Plan {
+  title: "Monday",
   theme: "Opening day",
   outlook: "Clear and still. Three small parties are booked, with time to spare between them.",
   opens: 9 * 60,
@@ -68,6 +62,7 @@ const monday = Plan {
 }
 
 const tuesday = Plan {
+  title: "Tuesday",
   theme: "The coaches come",
   outlook: "Word has got around. Heron is slow to warm, so begin on it well before it's wanted.",
   opens: 8 * 60,
@@ -83,6 +78,7 @@ const tuesday = Plan {
 }
 
 const wednesday = Plan {
+  title: "Wednesday",
   theme: "Snowmelt",
   outlook: "The spring is running high and cold, so the chambers fill fast and heat slowly.",
   opens: 8 * 60,
@@ -97,6 +93,7 @@ const wednesday = Plan {
 }
 
 const thursday = Plan {
+  title: "Thursday",
   theme: "A dry spell",
   outlook: "The spring is down to a trickle. Every eruption spends water that's slow to come back.",
   opens: 10 * 60,
@@ -111,6 +108,7 @@ const thursday = Plan {
 }
 
 const friday = Plan {
+  title: "Friday",
   theme: "Double booked",
   outlook: "The office has muddled the diary. When two parties overlap, one show has to please both.",
   opens: 11 * 60,
@@ -126,6 +124,7 @@ const friday = Plan {
 }
 
 const saturday = Plan {
+  title: "Saturday",
   theme: "The mountain stirs",
   outlook: "Tremors in the night. The rock is hot, the geysers are jumpy, and nobody stays long.",
   opens: 7 * 60,
@@ -142,6 +141,7 @@ const saturday = Plan {
 }
 
 const sunday = Plan {
+  title: "Sunday",
   theme: "Lantern night",
   outlook: "The park stays open until midnight, and old friends are coming back for the finale.",
   opens: 16 * 60,

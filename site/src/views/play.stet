@@ -11,7 +11,7 @@ import ./vents { Vent }
 pub view Play() {
   <div class="play">
     <header>
-      <h1>"Monday" <small>{game.plan.theme}</small></h1>
+      <h1>{game.plan.title}<small>{game.plan.theme}</small></h1>
       <span class="clock" role="timer">{game.clock}</span>
       <Controls/>
     </header>

@@ -24,7 +24,7 @@ test "eruptions and holds are charted at their times, on their own sides of the 
   tab.click("Hold Heron")
   wait_until(tab, "10:40 am")
 
-  // Wren played from 9:39 to 9:52, and Heron from 10:06 to 10:23.
+  // Wren played from 9:38 to 9:52, and Heron from 10:05 to 10:23.
   expect color(tab, 43, -6.0) == wren and color(tab, 43, 6.0) == blank
   expect color(tab, 70, 12.0) == heron and color(tab, 30, -6.0) == blank
   expect color(tab, 92, 3.0) == hand and color(tab, 92, -3.0) != hand

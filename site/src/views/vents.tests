@@ -22,7 +22,7 @@ test "a held geyser hurries its neighbor, and blows when it's released" {
   tab.click("Open the park")
   wait_until(tab, "10:00 am")
 
-  // Left alone, Wren would have gone at 9:39, and Heron not until 10:06.
+  // Left alone, Wren would have gone at 9:38, and Heron not until 10:05.
   expect tab.texts(css(".state")) == ["Erupting, 26 m", "Ready for 30 m"]
   tab.click("Release Wren")
   wait_until(tab, "10:02 am")

@@ -1,0 +1,92 @@
+// The ranger's log, written up from the day's film.
+import ./day { Day, ticks_per_minute }
+import ./eruption { Eruption, eruptions }
+import ./geyser { Geyser }
+import ./progress { span, tallest }
+import ./tour { Tour }
+import ./week { Plan }
+import ./wish { Frame, Wish }
+
+pub data Entry { tick: Int, words: Text }
+
+// A shorter hold than this escapes the ranger's notice.
+const long_hold = 20 * ticks_per_minute
+
+pub fn write_log(plan: Plan, day: Day) -> List<Entry> {
+  all = eruptions(day.film)
+  booked = plan.tours.size.with_noun("party", "parties")
+  var entries: List<Entry> = [
+    Entry { tick: 0, words: "Opened the gate, with {booked} in the book." },
+  ]
+  for tour in plan.tours { entries.push(visit_entry(plan, tour, day.film)) }
+  if hold_entry(day.holds) is some(entry) { entries.push(entry) }
+  if all.max_by(eruption => eruption.meters) is some(best) {
+    entries.push(record_entry(plan, best))
+  }
+
+  entries.push(closing_entry(plan, day, all))
+  entries.sorted_by(entry => entry.tick)
+}
+
+// The parties that were there for any part of an eruption.
+pub fn witnesses(tours: [Tour], eruption: Eruption) -> List<Tour> {
+  tours.filter(tour => tour.arrives < eruption.ends and eruption.starts < tour.leaves)
+}
+
+fn visit_entry(plan: Plan, tour: Tour, film: [Frame]) -> Entry {
+  outcome = match tour.verdict(film) {
+    :granted(tick) => "Got it at {plan.clock(tick)}."
+    :glimpsed => "Saw only {describe_glimpse(tour.seen(film))}."
+    :saw_nothing => "Not a drop in {span(tour.leaves - tour.arrives)}."
+  }
+
+  Entry { tick: tour.arrives, words: "{tour.name} came for {hope(tour.wish)}. {outcome}" }
+}
+
+fn hope(wish: Wish) -> Text {
+  match wish {
+    :tall(geyser, meters) => "{geyser.title} at {meters} m"
+    :alternating => "one and then the other"
+    :together => "both together"
+  }
+}
+
+// Such as "Heron at 31 m and Wren at 20 m".
+pub fn describe_glimpse(seen: [Frame]) -> Text {
+  Geyser.all
+    .filter(geyser => tallest(geyser, seen) > 0)
+    .map(geyser => "{geyser.title} at {tallest(geyser, seen)} m")
+    .join(" and ")
+}
+
+fn hold_entry(holds: [Geyser?]) -> Entry? {
+  var longest = 0, began = 0, entry: Entry? = none
+  for tick, held in holds {
+    if tick > 0 and holds[tick - 1] != held { began = tick }
+    geyser = held else continue
+    length = tick + 1 - began
+    if length <= longest or length < long_hold { continue }
+    longest = length
+    entry = Entry {
+      tick: began,
+      words: "Not a wisp from {geyser.title} for {span(length)}. Found a handprint on the cone.",
+    }
+  }
+
+  entry
+}
+
+fn record_entry(plan: Plan, best: Eruption) -> Entry {
+  audience = if plan.tours.any(tour => tour.is_present(best.peak)) { "" } else { " Only I saw it." }
+  Entry {
+    tick: best.peak,
+    words: "Tallest of the day: {best.geyser.title}, {best.meters} m.{audience}",
+  }
+}
+
+fn closing_entry(plan: Plan, day: Day, all: [Eruption]) -> Entry {
+  unseen = all.count(eruption => witnesses(plan.tours, eruption).is_empty())
+  barrels = day.basin.ledger.erupted.heron + day.basin.ledger.erupted.wren
+  tally = "{all.size.with_noun("eruption", "eruptions")} threw {barrels.with_commas()} barrels"
+  Entry { tick: day.now(), words: "Locked up. {tally}, and {unseen} played to an empty boardwalk." }
+}

@@ -1,0 +1,47 @@
+// The end of a day.
+import icons { Icon }
+import ../game
+import ../rules/log { write_log }
+import ./eruptions { Eruptions }
+import ./ledger { Ledger }
+import ./stars { Stars }
+import ./timeline { Timeline }
+
+pub view Evening() {
+  <main class="evening">
+    <header>
+      <hgroup>
+        <h1 tabindex="-1" autofocus>{headline(game.granted, game.plan.tours.size)}</h1>
+        <p>
+          <Stars earned={game.granted} out_of={game.plan.tours.size}/>
+          <span>"{game.plan.title}: {game.granted} of {game.plan.tours.size} wishes granted"</span>
+        </p>
+      </hgroup>
+      <div class="row">
+        <button on.click={game.play_again()}><Icon name={icons.rotate_ccw}/>"Play it again"</button>
+      </div>
+    </header>
+    <Timeline/>
+    <div class="papers">
+      <Log/>
+      <div class="figures"><Eruptions/><Ledger basin={game.day.basin}/></div>
+    </div>
+  </main>
+}
+
+fn headline(granted: Int, wishes: Int) -> Str {
+  if granted == wishes { return "Everyone went home happy" }
+  if granted == 0 { return "The mountain kept its secrets" }
+  if granted * 2 >= wishes { "A good day in the basin" } else { "A day with its moments" }
+}
+
+view Log() {
+  <section class="log" aria-label="Ranger's log">
+    <h2>"Ranger's log" <small>"Kettle Basin, {game.plan.title}"</small></h2>
+    <ol>
+      for i, entry in write_log(game.plan, game.day) key i {
+        <li><time>{game.plan.clock(entry.tick)}</time><span>{entry.words}</span></li>
+      }
+    </ol>
+  </section>
+}

@@ -1,0 +1,34 @@
+import test_tabs { BrowserTab, css, wait }
+import ../helpers { clock, finish_day, open_monday, wait_until }
+
+with test_tabs
+
+fn column(tab: BrowserTab, number: Int) -> List<Text> {
+  tab.texts(css(".eruptions tbody :is(td, th):nth-child({number})"))
+}
+
+test "a day left alone ends with its log and its eruptions, and can be played again" {
+  tab = open_monday()
+  tab.click("Open the park")
+  finish_day(tab)
+  expect tab.texts(css("h1")) == ["The mountain kept its secrets"]
+  expect tab.is_visible("Monday: 0 of 3 wishes granted")
+  expect tab.texts(css(".log time"))
+    == ["9:00 am", "10:00 am", "10:06 am", "11:40 am", "1:40 pm", "3:00 pm"]
+  expect tab.is_visible("Pine Creek School came for both together. Saw only Wren at 20 m.")
+
+  // The first three run over the ticks 194 to 263, 328 to 415, and 426 to 498.
+  expect column(tab, 1)[..3] == ["9:38 am", "10:05 am", "10:25 am"]
+  expect column(tab, 2)[..3] == ["Wren", "Heron", "Wren"]
+  expect column(tab, 3)[..3] == ["20 m", "31 m", "20 m"]
+  expect column(tab, 4)[..3] == ["14 min", "18 min", "15 min"]
+  expect column(tab, 5)[..3] == ["Nobody", "The Okafor family", "The Okafor family"]
+
+  tab.press("a")
+  tab.press("r")
+  tab.click("Play it again")
+  wait(2s)
+  expect clock(tab) == "9:00 am"
+    and tab.is_visible("Open the park")
+    and tab.is_visible("Hold Heron")
+}
