@@ -16,6 +16,19 @@
   --wren: #ffa987;
 }
 
+/* The look's grays lean toward the orange, so these bring its parts back to the color of the rock. */
+:root, .dark {
+  color-scheme: dark;
+
+  --background: var(--panel);
+  --card: var(--panel);
+  --popover: var(--panel);
+  --secondary: #473a52;
+  --muted: #3a2f44;
+  --accent: #473a52;
+  --muted-foreground: var(--faint);
+}
+
 body {
   margin: 0;
   background: var(--night);

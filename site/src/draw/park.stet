@@ -5,7 +5,7 @@ import ./light { light_at }
 import ./pen { Pen }
 import ./plume { draw_plume, draw_wisp }
 import ./shot { Shot }
-import ./sky { draw_sky }
+import ./sky { draw_rainbow, draw_sky }
 import ./spirit { draw_face }
 import ./stage { Bounds }
 import ./visitors { draw_bus, draw_party }
@@ -15,6 +15,7 @@ pub fn draw_park(pen: Pen, bounds: Bounds, shot: Shot) {
   draw_sky(pen, bounds, light, shot.seconds)
   draw_mountains(pen, bounds, light)
   draw_face(pen, shot, light)
+  draw_rainbow(pen, shot, light)
   draw_forest(pen, bounds, light)
   draw_flat(pen, bounds, light)
   for index, tour in shot.plan.tours { draw_bus(pen, shot, light, index, tour) }

@@ -7,6 +7,13 @@ pub type Point = (F64, F64)
 
 pub data Pen { context: CanvasRenderingContext2D, width: F64, height: F64 }
 
+pub fn Pen.new(context: CanvasRenderingContext2D, width: F64, height: F64) -> Pen {
+  context.line_cap = :round
+  context.line_join = :round
+  context.text_baseline = :middle
+  Pen { context, width, height }
+}
+
 // A pen that measures in CSS pixels, on a canvas that has been made as sharp as the screen.
 pub fn pen_for(canvas: HTMLCanvasElement) -> Pen? {
   ratio = min(window.device_pixel_ratio, 2.0)
@@ -16,9 +23,7 @@ pub fn pen_for(canvas: HTMLCanvasElement) -> Pen? {
   if canvas.height != height { canvas.height = height }
   context = try canvas.get_context("2d")
   context.set_transform(ratio, 0, 0, ratio, 0, 0)
-  context.line_cap = :round
-  context.line_join = :round
-  Pen { context, width: F64(canvas.client_width), height: F64(canvas.client_height) }
+  Pen(context, F64(canvas.client_width), F64(canvas.client_height))
 }
 
 // Draws with the origin moved to a point, and everything scaled about it.
@@ -119,7 +124,6 @@ pub fn Pen.write(
 ) {
   @context.font = "600 {size}px system-ui, sans-serif"
   @context.text_align = align
-  @context.text_baseline = :middle
   @context.fill_style = color.css()
   @context.fill_text(words, x, y)
 }

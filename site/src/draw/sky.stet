@@ -4,6 +4,7 @@ import math { pi }
 import ./color { cream, progress, rgb, white }
 import ./light { Light }
 import ./pen { Pen, scatter }
+import ./shot { Shot }
 import ./stage { Bounds }
 
 pub fn draw_sky(pen: Pen, bounds: Bounds, light: Light, seconds: F64) {
@@ -68,4 +69,21 @@ fn draw_cloud(pen: Pen, light: Light, index: Int, seconds: F64) {
     "M-80 0 a12 12 0 0 1 8-19 a24 24 0 0 1 40-13 a30 30 0 0 1 56 4 a20 20 0 0 1 32 10 a10 10 0 0 1 20 18z"
   )
   pen.at(x, y, () => pen.fill(cloud, color), scale: 0.6 + 0.6 * scatter(index, 16))
+}
+
+// A rainbow stands over the basin for a while after a wish comes true.
+pub fn draw_rainbow(pen: Pen, shot: Shot, light: Light) {
+  var strength = 0.0
+  for tour in shot.plan.tours {
+    :granted(tick) = tour.verdict(shot.film) else continue
+    age = shot.tick - F64(tick)
+    strength = max(strength, min(progress(0.0, 3.0, age), progress(110.0, 60.0, age)))
+  }
+
+  if strength <= 0.0 { return }
+  for i, code in [0xff5a5a, 0xffa94d, 0xffe66d, 0x6ee787, 0x58b6ff, 0xb48cff] {
+    band = Path2D()
+    band.arc(0, -40, 335.0 - F64(i) * 7.0, pi, 0)
+    pen.stroke(band, 7.0, rgb(code).fade(strength * (0.45 - 0.25 * light.darkness)))
+  }
 }

@@ -1,5 +1,5 @@
 .eruptions {
-  max-height: 21rem;
+  border-radius: 10px;
   font-size: 0.85rem;
   white-space: nowrap;
 }

@@ -22,14 +22,14 @@ fn row_of(eruption: Eruption) -> Row {
 
 pub view Eruptions() {
   live columns = [
-    data_table.column("began", "Began"),
-    data_table.column("geyser", "Geyser"),
-    data_table.column("meters", "Height", numeric: true),
-    data_table.column("ticks", "Lasted", numeric: true),
-    data_table.column("seen_by", "Seen by"),
+    data_table.column("geyser", "Geyser", width: 96),
+    data_table.column("began", "Began", width: 100),
+    data_table.column("meters", "Height", width: 92, numeric: true),
+    data_table.column("ticks", "Lasted", width: 92, numeric: true),
+    data_table.column("seen_by", "Seen by", width: 180),
   ]
   live rows = eruptions(game.day.film).map(eruption => row_of(eruption))
-  live table = data_table.table(@rows, row => "{row.geyser} {row.began}", @columns, is_paged: false)
+  live table = data_table.table(@rows, row => "{row.geyser} {row.began}", @columns)
 
   <data_table.Table
     table={@table}
@@ -48,4 +48,5 @@ pub view Eruptions() {
       }
     }
   </data_table.Table>
+  if @table.page_count > 1 { <data_table.Footer table={@table}/> }
 }

@@ -36,7 +36,7 @@ hgroup p {
   gap: 2rem;
 }
 
-.figures {
+.column {
   display: grid;
   grid-template-columns: minmax(0, 1fr);
   gap: 1.5rem;

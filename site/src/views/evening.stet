@@ -4,6 +4,7 @@ import ../game
 import ../rules/log { write_log }
 import ./eruptions { Eruptions }
 import ./ledger { Ledger }
+import ./postcards { Postcards }
 import ./stars { Stars }
 import ./timeline { Timeline }
 
@@ -21,10 +22,11 @@ pub view Evening() {
         <button on.click={game.play_again()}><Icon name={icons.rotate_ccw}/>"Play it again"</button>
       </div>
     </header>
+    <Postcards/>
     <Timeline/>
     <div class="papers">
-      <Log/>
-      <div class="figures"><Eruptions/><Ledger basin={game.day.basin}/></div>
+      <div class="column"><Log/><Ledger basin={game.day.basin}/></div>
+      <div class="column"><Eruptions/></div>
     </div>
   </main>
 }

@@ -1,0 +1,62 @@
+// A postcard from each party.
+import browser
+import icons { Icon }
+import ../draw/pen { Pen }
+import ../draw/photograph { draw_postcard }
+import ../game
+import ../rules/postcard { message, photographs }
+import ../rules/progress { describe_wish }
+import ../rules/tour { Tour }
+
+pub view Postcards() {
+  <ul class="postcards" aria-label="Postcards">
+    for index, tour in game.plan.tours key index { <Postcard index={index} tour={tour}/> }
+  </ul>
+}
+
+view Postcard(index: Int, tour: Tour) {
+  live is_granted = tour.is_granted(game.day.film)
+  live times = photographs(tour, game.day.film).map(tick => game.plan.clock(tick)).join(" and ")
+
+  <li class="postcard">
+    <canvas
+      id="postcard-{index}"
+      role="img"
+      aria-label="The basin at {@times}"
+      on.mount={paint(element, tour)}
+    ></canvas>
+    <div class="back">
+      <p class="message">{message(tour, game.day.film, game.plan.weather.seed + index)}</p>
+      <span class="stamp" class.granted={@is_granted}>
+        <Icon name={if @is_granted { icons.star } else { icons.cloud }}/>
+        if @is_granted { "Granted" } else { "Missed" }
+      </span>
+      <p class="sender">
+        <b>{tour.name}</b><small>"Wished for: {describe_wish(tour.wish)}"</small>
+      </p>
+      <button
+        class="ghost icon"
+        aria-label="Save the postcard from {tour.name}"
+        data-tip="Save this picture"
+        on.click={await save(tour)}
+      >
+        <Icon name={icons.download}/>
+      </button>
+    </div>
+  </li>
+}
+
+fn paint(canvas: HTMLCanvasElement, tour: Tour) {
+  canvas.width = 900
+  canvas.height = 640
+  context = canvas.get_context("2d") else return
+  pen = Pen(context, F64(canvas.width), F64(canvas.height))
+  draw_postcard(pen, game.plan, game.day.film, photographs(tour, game.day.film))
+}
+
+fn save(tour: Tour) {
+  canvas = document.create_element("canvas")
+  paint(canvas, tour)
+  picture = await canvas.blob("image/png") else return
+  Files.download(File([picture], "{game.plan.title} - {tour.name}.png"))
+}
