@@ -4,14 +4,19 @@ import ./game
 import ./views/controls
 import ./views/evening { Evening }
 import ./views/play { Play }
+import ./views/week { Week }
 
 view Page() {
   <div
     class="dark"
-    on.keydown={if not game.day.is_over() { controls.press_key(event) }}
+    on.keydown={if game.screen == :play { controls.press_key(event) }}
     on.keyup={game.lift_key(event)}
   >
-    if game.day.is_over() { <Evening/> } else { <Play/> }
+    match game.screen {
+      :week => <Week/>
+      :play => <Play/>
+      :evening => <Evening/>
+    }
     <dialog.ConfirmDialog/>
     <Tooltips/>
   </div>

@@ -1,4 +1,6 @@
 // The day that's being played, and the clock that drives it.
+import browser
+import ./records
 import ./rules/day { Day }
 import ./rules/forecast { forecast, height_if_released }
 import ./rules/geyser { Geyser }
@@ -12,7 +14,11 @@ const fast_forward = 3.0
 // After a longer gap between frames, the day falls behind and doesn't leap.
 const longest_frame = 0.25
 
-pub var plan = Weekday.monday.plan()
+pub type Screen = week | play | evening
+
+pub var screen = Screen.week
+pub var weekday = Weekday.monday
+pub var plan = @weekday.plan()
 pub var day = Day(@plan.weather, @plan.length)
 pub var is_running = false
 pub var is_fast = false
@@ -46,7 +52,29 @@ pub fn stand_by() {
   interrupt()
 }
 
+pub fn begin(chosen: Weekday) {
+  (@weekday, @plan) = (chosen, chosen.plan())
+  play_again()
+}
+
+pub fn leave() {
+  stand_by()
+  show(:week)
+}
+
+fn show(next: Screen) {
+  @screen = next
+  window.scroll_to(0, 0)
+}
+
+fn close_park() {
+  stand_by()
+  records.note(@weekday, @granted)
+  show(:evening)
+}
+
 pub fn play_again() {
+  show(:play)
   @day = Day(@plan.weather, @plan.length)
   (@is_running, @is_fast, @grip, @partial_tick) = (false, false, Grip.open, 0.0)
 }
@@ -86,7 +114,7 @@ pub fn toggle(geyser: Geyser) { @grip = @grip.toggle(geyser) }
 pub fn interrupt() { @grip = @grip.interrupt() }
 
 task keep_time {
-  run while @is_running and not @day.is_over()
+  run while @is_running
 
   var last_frame = await Window.next_frame()
   loop {
@@ -98,6 +126,8 @@ task keep_time {
       @partial_tick -= 1.0
       @day.step(@held)
     }
+
+    if @day.is_over() { close_park() }
   }
 }
 

@@ -5,6 +5,7 @@ pub fn open_monday() -> BrowserTab {
   tab = open_tab("/")
   tab.resize(1280, 800)
   tab.set_frame_rate(4)
+  tab.click("Begin Monday")
   tab
 }
 

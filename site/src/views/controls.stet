@@ -40,6 +40,12 @@ action start_over() {
   if await may_abandon("Start the day over?", "Start over") { game.play_again() }
 }
 
+action leave() {
+  skip if running
+
+  if await may_abandon("Leave this day?", "Leave") { game.leave() }
+}
+
 fn may_abandon(question: Str, accept: Str) -> Bool {
   if game.day.now() == 0 { return true }
   game.stand_by()
@@ -62,6 +68,10 @@ pub view Controls() {
   if @shows_help {
     <Help on.close={@shows_help = false}><shortcuts.Sheet commands={commands}/></Help>
   }
+}
+
+pub view BackButton() {
+  <Tool label="Choose a day" on.click={leave()}><Icon name={icons.arrow_left}/></Tool>
 }
 
 view Tool(label: Str, children: view(), ...button) {

@@ -19,7 +19,14 @@ pub view Evening() {
         </p>
       </hgroup>
       <div class="row">
+        <button class="ghost" on.click={game.leave()}>"Choose a day"</button>
         <button on.click={game.play_again()}><Icon name={icons.rotate_ccw}/>"Play it again"</button>
+        if game.weekday.next() is some(next) {
+          <button class="primary" on.click={game.begin(next)}>
+            "On to {next.plan().title}"
+            <Icon name={icons.arrow_right}/>
+          </button>
+        }
       </div>
     </header>
     <Postcards/>

@@ -9,12 +9,13 @@
   display: flex;
   align-items: center;
   gap: 0.5rem;
-  padding: 0.5rem 1rem;
+  padding: 0.5rem 0.75rem 0.5rem 0.5rem;
 }
 
 h1 {
   margin: 0 auto 0 0;
   font-size: 1.4rem;
+  outline: none;
 }
 
 h1 small {

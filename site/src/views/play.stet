@@ -1,6 +1,6 @@
 // The screen on which a day is played.
 import ../game
-import ./controls { Controls }
+import ./controls { BackButton, Controls }
 import ./ledger { Ledger }
 import ./radio { Radio }
 import ./scene { Scene }
@@ -11,7 +11,8 @@ import ./vents { Vent }
 pub view Play() {
   <div class="play">
     <header>
-      <h1>{game.plan.title}<small>{game.plan.theme}</small></h1>
+      <BackButton/>
+      <h1 tabindex="-1" autofocus>{game.plan.title}<small>{game.plan.theme}</small></h1>
       <span class="clock" role="timer">{game.clock}</span>
       <Controls/>
     </header>

@@ -1,0 +1,19 @@
+// The most wishes that have been granted on each day, kept in the browser.
+import json { Json }
+import storage
+import ./rules/week { Weekday }
+
+data Records { best: Map<Text, Size> = Map() }
+
+Records is Json
+
+live saved = storage.slot("records", Records {})
+
+// This is none if the day has never been finished.
+pub fn best(weekday: Weekday) -> Size? { @saved.value.best.get(weekday.name) }
+
+pub fn first_unplayed() -> Weekday? { Weekday.all.first_where(weekday => best(weekday) is none) }
+
+pub fn note(weekday: Weekday, granted: Size) {
+  @saved.change(it => it.best[weekday.name] = max(granted, it.best.get(weekday.name) else 0))
+}

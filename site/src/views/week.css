@@ -1,0 +1,74 @@
+.week {
+  display: grid;
+  grid-template-columns: 27rem minmax(0, 1fr);
+  min-height: 100dvh;
+}
+
+.cover {
+  position: relative;
+  order: 1;
+}
+
+.menu {
+  display: grid;
+  align-content: center;
+  gap: 1.1rem;
+  padding: 1.5rem 2rem;
+}
+
+h1 {
+  margin: 0;
+  font-size: clamp(2.1rem, 9vw, 2.9rem);
+  line-height: 1.05;
+  color: var(--heron);
+}
+
+h1 span {
+  display: block;
+  color: var(--wren);
+}
+
+p {
+  margin: 0;
+  font-size: 1rem;
+}
+
+.begin {
+  min-height: 3rem;
+  font-size: 1.1rem;
+  font-weight: 600;
+}
+
+ol {
+  margin: 0 -0.6rem;
+  padding: 0;
+  list-style: none;
+}
+
+li { margin: 0; }
+
+.day {
+  display: grid;
+  grid-template-columns: 6.2rem 1fr auto;
+  align-items: center;
+  width: 100%;
+  min-height: 2.6rem;
+  padding: 0 0.6rem;
+  border-radius: 8px;
+  text-align: start;
+}
+
+.day:hover { background: var(--panel); }
+
+.day b { font-family: var(--font-heading); }
+
+.day small {
+  font-size: 0.85rem;
+  color: var(--faint);
+}
+
+@media (max-width: 800px) {
+  .week { grid-template: min(52dvh, 105vw) auto / minmax(0, 1fr); }
+  .cover { order: 0; }
+  .menu { padding: 1.25rem; }
+}

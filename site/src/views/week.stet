@@ -1,0 +1,39 @@
+// The first screen, where a day is chosen.
+import icons { Icon }
+import ../game
+import ../records
+import ../rules/week { Weekday }
+import ./cover { Cover }
+import ./stars { Stars }
+
+pub view Week() {
+  live suggested = records.first_unplayed() else Weekday.monday
+
+  <main class="week">
+    <div class="cover"><Cover/></div>
+    <div class="menu">
+      <h1>"Two Geysers, " <span>"One Spring"</span></h1>
+      <p>
+        "You're the spirit of the mountain, and your only power is to hold one vent shut. "
+        "Delay one geyser, feed the other, and put on a show while the visitors are here."
+      </p>
+      <button class="primary begin" on.click={game.begin(@suggested)}>
+        <Icon name={icons.play}/>
+        "Begin {@suggested.plan().title}"
+      </button>
+      <ol aria-label="Days">
+        for weekday in Weekday.all { <li><DayButton weekday={weekday}/></li> }
+      </ol>
+    </div>
+  </main>
+}
+
+view DayButton(weekday: Weekday) {
+  live plan = weekday.plan()
+
+  <button class="plain day {weekday.name}" on.click={game.begin(weekday)}>
+    <b>{@plan.title}</b>
+    <small>{@plan.theme}</small>
+    <Stars earned={records.best(weekday) else 0} out_of={@plan.tours.size}/>
+  </button>
+}

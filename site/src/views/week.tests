@@ -1,0 +1,65 @@
+import test_tabs { BrowserTab, css, open_tab, wait }
+import ../helpers { clock, finish_day, open_monday, wait_until }
+
+with test_tabs
+
+fn stars(tab: BrowserTab, day: Str) -> Text? { tab.attribute(css(".{day} .stars"), "aria-label") }
+
+test "any day can be chosen, and keys do nothing until one is" {
+  tab = open_tab("/")
+  tab.set_frame_rate(4)
+  expect tab.texts(css(".day b"))
+    == ["Monday", "Tuesday", "Wednesday", "Thursday", "Friday", "Saturday", "Sunday"]
+  tab.press("p")
+  tab.press("a")
+  tab.click(css(".sunday"))
+  wait(2s)
+  expect clock(tab) == "4:00 pm" and tab.count(css(".tour")) == 6 and tab.is_visible("Hold Heron")
+  expect tab.has_text(css(".radio"), "The park stays open until midnight")
+}
+
+test "a day's stars are kept, and the next day is offered" {
+  set_time_limit(120s)
+  tab = open_monday()
+  tab.click("Hold Wren")
+  tab.click("Open the park")
+  wait_until(tab, "10:15 am")
+  tab.click("Release Wren")
+  wait_until(tab, "10:40 am")
+  tab.click("Hold Heron")
+  finish_day(tab)
+  tab.click("On to Tuesday")
+  expect clock(tab) == "8:00 am"
+    and tab.is_visible("0 of 4 granted")
+    and tab.is_visible("Hold Heron")
+  tab.reload()
+  expect stars(tab, "monday") == "1 of 3 stars" and stars(tab, "tuesday") == "0 of 4 stars"
+  expect tab.is_visible("Begin Tuesday")
+}
+
+test "a worse day doesn't replace a better one" {
+  set_time_limit(120s)
+  tab = open_monday()
+  tab.store(:local, "records", `{"best":{"monday":2}}`)
+  tab.click("Open the park")
+  finish_day(tab)
+  tab.click("Choose a day")
+  expect stars(tab, "monday") == "2 of 3 stars"
+}
+
+test "a day that's abandoned is asked about, stops, and isn't recorded" {
+  tab = open_monday()
+  tab.click("Open the park")
+  wait_until(tab, "9:10 am")
+  tab.click("Choose a day")
+  tab.click("Leave")
+  wait(2s)
+  expect tab.is_visible("Begin Monday") and tab.stored(:local, "records") is none
+}
+
+test "saved text that's damaged is treated as no record" {
+  tab = open_tab("/")
+  tab.store(:local, "records", `{"best":{"monday":-4}}`)
+  tab.reload()
+  expect stars(tab, "monday") == "0 of 3 stars" and tab.is_visible("Begin Monday")
+}
