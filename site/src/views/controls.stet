@@ -3,14 +3,16 @@ import icons { Icon }
 import widgets/dialog
 import widgets/shortcuts { Command }
 import ../game
+import ../sound
 import ./help { Help }
 
-pub type Order = pause | hurry | restart | help
+pub type Order = pause | hurry | restart | mute | help
 
 const commands: List<Command<Order>> = [
   Command { id: :pause, label: "Pause or resume", keys: "p" },
   Command { id: :hurry, label: "Fast forward", keys: "f" },
   Command { id: :restart, label: "Start the day over", keys: "r" },
+  Command { id: :mute, label: "Mute", keys: "m" },
   Command { id: :help, label: "How to play", keys: "?" },
 ]
 
@@ -27,6 +29,7 @@ fn obey(order: Order) {
     :pause => game.pause_or_resume()
     :hurry => game.change_speed()
     :restart => start_over()
+    :mute => sound.mute_or_unmute()
     :help => {
       game.stand_by()
       @shows_help = true
@@ -56,6 +59,9 @@ pub view Controls() {
   <div class="controls">
     <Tool label="How to play" on.click={obey(:help)}>
       <Icon name={icons.circle_question_mark}/>
+    </Tool>
+    <Tool label="Mute" aria-pressed={sound.is_muted} on.click={obey(:mute)}>
+      <Icon name={if sound.is_muted { icons.volume_x } else { icons.volume_2 }}/>
     </Tool>
     <Tool label="Start the day over" on.click={obey(:restart)}>
       <Icon name={icons.rotate_ccw}/>

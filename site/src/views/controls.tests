@@ -45,3 +45,12 @@ test "the help pauses the day, and ends a press that it interrupts" {
   tab.click("Close")
   expect clock(tab) == "9:05 am" and tab.count(css(".vent .held")) == 0
 }
+
+test "muting is remembered" {
+  tab = open_monday()
+  expect tab.attribute("Mute", "aria-pressed") == "false"
+  tab.press("m")
+  tab.reload()
+  tab.click("Begin Monday")
+  expect tab.attribute("Mute", "aria-pressed") == "true"
+}
