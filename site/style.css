@@ -26,6 +26,7 @@
   --secondary: #473a52;
   --muted: #3a2f44;
   --accent: #473a52;
+  --border: #473a52;
   --muted-foreground: var(--faint);
 }
 

@@ -1,5 +1,5 @@
-import test_tabs { wait }
-import ./helpers { clock, open_monday, wait_until }
+import test_tabs { css, open_tab, wait }
+import ./helpers { clock, finish_day, open_monday, wait_until }
 
 with test_tabs
 
@@ -26,4 +26,24 @@ test "pausing stops the day, and so does looking away" {
   tab.show()
   wait(5s)
   expect clock(tab) == "9:20 am" and tab.is_visible("Resume")
+}
+
+test "every screen fits a phone, where a tap on the picture holds a vent" {
+  set_time_limit(120s)
+  tab = open_tab("/")
+  tab.set_frame_rate(4)
+  tab.resize(360, 700)
+  expect not tab.overflows_horizontally(css("html"))
+  tab.click(css(".saturday"))
+  tab.finger_down(css("#scene"), 300.0, 100.0)
+  tab.finger_up()
+  expect tab.is_visible("Release Wren") and not tab.overflows_horizontally(css("html"))
+  tab.click("Open the park")
+  finish_day(tab)
+  expect tab.count(css(".postcard")) == 6 and not tab.overflows_horizontally(css("html"))
+}
+
+test "random play never breaks the page" {
+  set_time_limit(120s)
+  open_monday().run_random_steps(40)
 }

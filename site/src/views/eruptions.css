@@ -1,5 +1,6 @@
 .eruptions {
-  border-radius: 10px;
+  --background: var(--night);
+  --card: var(--night);
+
   font-size: 0.85rem;
-  white-space: nowrap;
 }

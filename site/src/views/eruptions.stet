@@ -35,7 +35,6 @@ pub view Eruptions() {
     table={@table}
     label="Eruptions"
     empty="Nothing erupted today."
-    cards={false}
     class="eruptions"
   >
     view cell(row, field) {

@@ -86,3 +86,8 @@ time {
   font-size: 0.85rem;
   color: #a23b2e;
 }
+
+@media (max-width: 480px) {
+  .log { padding-inline: 0.9rem; }
+  li { grid-template-columns: 4.5rem 1fr; }
+}

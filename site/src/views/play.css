@@ -74,3 +74,15 @@ aside {
 
   .vents > :global(*) { pointer-events: auto; }
 }
+
+/* On a narrow screen the page scrolls, with the chart straight under the picture. */
+@media (max-width: 860px) {
+  .play { display: block; height: auto; }
+  .play > header { flex-wrap: wrap; gap: 0.25rem; }
+  h1 { font-size: 1.15rem; }
+  h1 small { display: none; }
+  main { display: flex; flex-direction: column; }
+  .stage { display: contents; }
+  .picture { height: clamp(15rem, 100dvh - 17rem, 108vw); }
+  .vents, aside { order: 1; }
+}

@@ -18,3 +18,12 @@
   background: var(--gold);
   font-weight: 600;
 }
+
+/* Room is kept for two lines, so that the picture doesn't jump under a finger. */
+@media (max-width: 1100px) {
+  .radio {
+    min-height: 3.1rem;
+    padding-inline: 0.6rem;
+    font-size: 0.85rem;
+  }
+}

@@ -4,6 +4,6 @@ canvas {
   width: 100%;
   height: 100%;
   cursor: pointer;
-  touch-action: pan-y;
+  touch-action: none;
   user-select: none;
 }
