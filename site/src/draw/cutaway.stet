@@ -16,7 +16,9 @@ pub const whole_scene = Bounds { left: -350.0, right: 350.0, top: sky_top, botto
 pub fn draw_cutaway(pen: Pen, bounds: Bounds, shot: Shot, basin: Basin) {
   draw_park(pen, bounds, shot)
   draw_rock(pen, bounds, shot.plan.weather.fire, shot.seconds)
+  light = light_at(shot.hour())
+  pen.wash(bounds.left, 0.0, bounds.width(), 230.0, light.cast.fade(0.9), light.cast.fade(0.0))
   draw_plumbing(pen, basin, shot.seconds)
-  for geyser in Geyser.all { draw_hand(pen, shot, light_at(shot.hour()), geyser) }
+  for geyser in Geyser.all { draw_hand(pen, shot, light, geyser) }
   draw_wishes(pen, shot)
 }

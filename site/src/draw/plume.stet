@@ -14,7 +14,7 @@ const steam_life = 70
 const spray_life = 22
 
 pub fn draw_plume(pen: Pen, shot: Shot, light: Light, geyser: Geyser) {
-  bright = light.on(white, share: 0.25)
+  bright = light.on(white, share: 0.1)
   shaded = light.on(rgb(0xb5dcec), share: 0.45)
   height = F64(shot.meters(geyser, shot.frame_number())) * meter
   girth = if geyser == :heron { 1.0 } else { 0.85 }

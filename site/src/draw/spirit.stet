@@ -31,7 +31,7 @@ pub fn draw_face(pen: Pen, shot: Shot, light: Light) {
   pose = shot.pose
   plumes = Geyser.all.count(geyser => shot.meters(geyser, shot.frame_number()) > 0)
   is_awake = pose.reach.heron + pose.reach.wren > 0.3
-  color = light.on(crease)
+  color = light.on(crease).mix(aura, 0.6 * light.darkness)
   pen.at(-4.0, -232.0, () => {
     for side in [-1.0, 1.0] {
       pen.glow(side * 70.0, 28.0, 30.0, rgb(0xff8f7a).fade(0.15 + 0.55 * pose.effort))

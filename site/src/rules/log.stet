@@ -77,7 +77,7 @@ fn hold_entry(holds: [Geyser?]) -> Entry? {
 }
 
 fn record_entry(plan: Plan, best: Eruption) -> Entry {
-  audience = if plan.tours.any(tour => tour.is_present(best.peak)) { "" } else { " Only I saw it." }
+  audience = if witnesses(plan.tours, best).is_empty() { " Only I saw it." } else { "" }
   Entry {
     tick: best.peak,
     words: "Tallest of the day: {best.geyser.title}, {best.meters} m.{audience}",

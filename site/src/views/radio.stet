@@ -1,7 +1,7 @@
 // A line from the ranger: coaching on the first days, and the day's outlook on the rest.
 import icons { Icon }
 import ../game
-import ../rules/advice { next_step }
+import ../rules/advice { Step, next_step }
 
 pub view Radio() {
   live step = if game.plan.is_coached { some(next_step(game.plan.tours, game.day)) } else { none }
@@ -9,8 +9,12 @@ pub view Radio() {
 
   <p class="radio" class.urgent={@is_urgent} role="status">
     <Icon name={icons.radio}/>
-    <span>
-      if @step is some(step) { {step.words(game.held)} } else { {game.plan.outlook} }
-    </span>
+    <span>{words(@step)}</span>
   </p>
+}
+
+fn words(coaching: Step?) -> Text {
+  step = coaching else return game.plan.outlook
+  is_ready_to_open = game.day.now() == 0 and step.vent() == game.held
+  if is_ready_to_open { "Open the park when you're ready." } else { step.words(game.held) }
 }

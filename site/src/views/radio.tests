@@ -8,6 +8,7 @@ test "doing what the ranger says grants the first wish" {
   expect tab.texts(css(".radio.urgent"))
     == ["Hold Wren shut. The longer it strains, the higher it goes."]
   tab.click("Hold Wren")
+  expect tab.texts(css(".radio")) == ["Open the park when you're ready."]
   tab.click("Open the park")
   wait_until(tab, "9:59 am")
   expect tab.texts(css(".radio:not(.urgent)"))
