@@ -20,6 +20,7 @@
 :root, .dark {
   color-scheme: dark;
 
+  --foreground: var(--cream);
   --background: var(--panel);
   --card: var(--panel);
   --popover: var(--panel);

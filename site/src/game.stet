@@ -5,6 +5,7 @@ import ./rules/day { Day }
 import ./rules/forecast { forecast, height_if_released }
 import ./rules/geyser { Geyser }
 import ./rules/grip { Grip }
+import ./rules/season { open_season }
 import ./rules/week { Plan, Weekday }
 
 // At this rate an hour in the park takes fifteen seconds.
@@ -17,8 +18,10 @@ const longest_frame = 0.25
 pub type Screen = week | play | evening
 
 pub var screen = Screen.week
-pub var weekday = Weekday.monday
-pub var plan = @weekday.plan()
+
+// This is none in open season, for which no record is kept.
+pub var weekday: Weekday? = none
+pub var plan = Weekday.monday.plan()
 pub var day = Day(@plan.weather, @plan.length)
 pub var is_running = false
 pub var is_fast = false
@@ -53,7 +56,14 @@ pub fn stand_by() {
 }
 
 pub fn begin(chosen: Weekday) {
-  (@weekday, @plan) = (chosen, chosen.plan())
+  @weekday = chosen
+  @plan = chosen.plan()
+  play_again()
+}
+
+pub fn begin_open_season() {
+  @weekday = none
+  @plan = open_season(Random.below(1_000_000_000)).plan
   play_again()
 }
 
@@ -69,7 +79,7 @@ fn show(next: Screen) {
 
 fn close_park() {
   stand_by()
-  records.note(@weekday, @granted)
+  if @weekday is some(weekday) { records.note(weekday, @granted) }
   show(:evening)
 }
 

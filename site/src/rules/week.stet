@@ -40,7 +40,7 @@ pub fn Weekday.plan(self) -> Plan {
 }
 
 // `from` and `to` are minutes after the park opens.
-fn booking(name: Str, people: Int, wish: Wish, from: Size, to: Size) -> Tour {
+pub fn booking(name: Str, people: Int, wish: Wish, from: Size, to: Size) -> Tour {
   Tour { name, people, wish, arrives: from * ticks_per_minute, leaves: to * ticks_per_minute }
 }
 

@@ -21,12 +21,7 @@ pub view Evening() {
       <div class="row">
         <button class="ghost" on.click={game.leave()}>"Choose a day"</button>
         <button on.click={game.play_again()}><Icon name={icons.rotate_ccw}/>"Play it again"</button>
-        if game.weekday.next() is some(next) {
-          <button class="primary" on.click={game.begin(next)}>
-            "On to {next.plan().title}"
-            <Icon name={icons.arrow_right}/>
-          </button>
-        }
+        <Onward/>
       </div>
     </header>
     <Postcards/>
@@ -36,6 +31,20 @@ pub view Evening() {
       <div class="column"><Eruptions/></div>
     </div>
   </main>
+}
+
+view Onward() {
+  if game.weekday?.next() is some(next) {
+    <button class="primary" on.click={game.begin(next)}>
+      "On to {next.plan().title}"
+      <Icon name={icons.arrow_right}/>
+    </button>
+  } else {
+    <button class="primary" on.click={game.begin_open_season()}>
+      "A new day"
+      <Icon name={icons.dices}/>
+    </button>
+  }
 }
 
 fn headline(granted: Int, wishes: Int) -> Str {

@@ -49,7 +49,7 @@ li { margin: 0; }
 
 .day {
   display: grid;
-  grid-template-columns: 6.2rem 1fr auto;
+  grid-template-columns: 6.6rem 1fr auto;
   align-items: center;
   width: 100%;
   min-height: 2.6rem;

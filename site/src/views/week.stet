@@ -7,8 +7,6 @@ import ./cover { Cover }
 import ./stars { Stars }
 
 pub view Week() {
-  live suggested = records.first_unplayed() else Weekday.monday
-
   <main class="week">
     <div class="cover"><Cover/></div>
     <div class="menu">
@@ -17,15 +15,33 @@ pub view Week() {
         "You're the spirit of the mountain, and your only power is to hold one vent shut. "
         "Delay one geyser, feed the other, and put on a show while the visitors are here."
       </p>
-      <button class="primary begin" on.click={game.begin(@suggested)}>
-        <Icon name={icons.play}/>
-        "Begin {@suggested.plan().title}"
-      </button>
+      <BeginButton/>
       <ol aria-label="Days">
         for weekday in Weekday.all { <li><DayButton weekday={weekday}/></li> }
+        <li>
+          <button class="plain day season" on.click={game.begin_open_season()}>
+            <b>"Open season"</b>
+            <small>"A new day every time"</small>
+            <Icon name={icons.dices}/>
+          </button>
+        </li>
       </ol>
     </div>
   </main>
+}
+
+view BeginButton() {
+  live unplayed = records.first_unplayed()
+
+  <button
+    class="primary begin"
+    on.click={
+      if @unplayed is some(weekday) { game.begin(weekday) } else { game.begin_open_season() }
+    }
+  >
+    <Icon name={icons.play}/>
+    if @unplayed is some(weekday) { "Begin {weekday.plan().title}" } else { "Begin a new day" }
+  </button>
 }
 
 view DayButton(weekday: Weekday) {

@@ -9,7 +9,7 @@ test "any day can be chosen, and keys do nothing until one is" {
   tab = open_tab("/")
   tab.set_frame_rate(4)
   expect tab.texts(css(".day b"))
-    == ["Monday", "Tuesday", "Wednesday", "Thursday", "Friday", "Saturday", "Sunday"]
+    == ["Monday", "Tuesday", "Wednesday", "Thursday", "Friday", "Saturday", "Sunday", "Open season"]
   tab.press("p")
   tab.press("a")
   tab.click(css(".sunday"))
@@ -62,4 +62,18 @@ test "saved text that's damaged is treated as no record" {
   tab.store(:local, "records", `{"best":{"monday":-4}}`)
   tab.reload()
   expect stars(tab, "monday") == "0 of 3 stars" and tab.is_visible("Begin Monday")
+}
+
+test "open season deals a new day each time, and keeps no record" {
+  set_time_limit(120s)
+  tab = open_monday()
+  tab.click("Choose a day")
+  tab.click(css(".season"))
+  parties = tab.texts(css(".party"))
+  tab.click("Open the park")
+  finish_day(tab)
+  expect tab.is_visible("Open season: 0 of {parties.size} wishes granted")
+  tab.click("A new day")
+  expect tab.count(css(".party")) >= 4 and tab.texts(css(".party")) != parties
+  expect tab.stored(:local, "records") is none
 }
