@@ -21,6 +21,7 @@
   color-scheme: dark;
 
   --foreground: var(--cream);
+  --primary-text: var(--gold);
   --background: var(--panel);
   --card: var(--panel);
   --popover: var(--panel);

@@ -100,7 +100,7 @@ pub fn lift_pointer(event: PointerEvent) {
 }
 
 pub fn press_key(event: KeyEvent) {
-  geyser = vent_of_key(event.code) else return
+  geyser = vent_of_key(event.key.lower_ascii()) else return
   if event.ctrl or event.alt or event.meta { return }
   event.prevent_default()
   if not event.repeat {
@@ -109,14 +109,14 @@ pub fn press_key(event: KeyEvent) {
 }
 
 pub fn lift_key(event: KeyEvent) {
-  geyser = vent_of_key(event.code) else return
+  geyser = vent_of_key(event.key.lower_ascii()) else return
   @grip = @grip.lift(:keyboard(geyser), event.time_stamp)
 }
 
-table vent_of_key(code: Str) -> Geyser? {
-  "KeyA" or "ArrowLeft"  => Geyser.heron
-  "KeyD" or "ArrowRight" => Geyser.wren
-  else                   => none
+table vent_of_key(name: Str) -> Geyser? {
+  "a" or "arrowleft"  => Geyser.heron
+  "d" or "arrowright" => Geyser.wren
+  else                => none
 }
 
 pub fn toggle(geyser: Geyser) { @grip = @grip.toggle(geyser) }
