@@ -36,3 +36,10 @@ pub fn finish_day(tab: BrowserTab) {
   tab.click("Fast forward")
   wait(41s)
 }
+
+// A mark is a row of warm dots, 8 units apart. The vents are 34 units up, and a meter is 7.4.
+pub fn has_mark(tab: BrowserTab, x: F64, meters: Int) -> Bool {
+  List
+    .filled_by(8, i => x + F64(i))
+    .any(at => scene_color(tab, at, -34.0 - 7.4 * F64(meters)).r > 200)
+}

@@ -8,6 +8,7 @@ fn column(tab: BrowserTab, number: Int) -> List<Text> {
 }
 
 test "a day left alone ends with its log and its eruptions, and can be played again" {
+  set_time_limit(120s)
   tab = open_monday()
   tab.click("Open the park")
   finish_day(tab)

@@ -9,6 +9,12 @@ test "the ledger opens with all of its water underground" {
   tab = open_monday()
   expect tab.texts(css(".ledger dd")) == ["8,100", "0", "3,800", "2,600", "1,700", "0", "0", "0"]
   expect tab.texts(css(".ledger .total")) == ["8,100", "8,100"]
+  whole = tab.bounding_box(css(".bar .opening")).width
+  shares = ["kettle", "heron_chamber", "wren_chamber"].map(name => {
+    (tab.bounding_box(css(".bar .{name}")).width / whole * 81.0).round()
+  })
+
+  expect shares == [38.0, 26.0, 17.0]
 }
 
 test "after both have erupted, each line has its own figure and the sides agree" {

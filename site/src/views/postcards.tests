@@ -3,12 +3,12 @@ import ../helpers { finish_day, open_monday, wait_until }
 
 with test_tabs
 
-// Whether there's white water just above the forest, a share of the way across a postcard.
-fn has_plume(tab: BrowserTab, card: Int, from: F64, to: F64) -> Bool {
+// Whether there's white water along a line on a postcard, measured in shares of its size.
+fn has_plume(tab: BrowserTab, card: Int, down: F64, from: F64, to: F64) -> Bool {
   target = css("#postcard-{card}")
   box = tab.bounding_box(target)
   List.filled_by(12, i => from + (to - from) * F64(i) / 11.0).any(share => {
-    color = tab.color_at(target, box.width * share, box.height * 0.5)
+    color = tab.color_at(target, box.width * share, box.height * down)
     color.r > 245 and color.g > 245 and color.b > 245
   })
 }
@@ -32,7 +32,10 @@ test "each party's postcard shows and tells what it saw, and can be saved" {
     == "Wren went up 33 meters! Soaked to the skin and never happier."
   expect not tab.texts(css(".message"))[1].contains("Heron")
   expect tab.name_of(css("#postcard-0")) == "The basin at 10:15 am"
-  expect has_plume(tab, 0, 0.62, 0.75) and not has_plume(tab, 0, 0.05, 0.35)
+  expect has_plume(tab, 0, 0.35, 0.62, 0.75) and not has_plume(tab, 0, 0.5, 0.05, 0.35)
+
+  // The school saw Wren at only 20 m.
+  expect has_plume(tab, 1, 0.55, 0.62, 0.75) and not has_plume(tab, 1, 0.35, 0.62, 0.75)
 
   tab.click("Save the postcard from The Okafor family")
   expect test_tabs.becomes_true(5s, () => not tab.downloads().is_empty())

@@ -1,5 +1,5 @@
 import test_tabs { BrowserTab, TestColor, css, wait }
-import ../helpers { open_monday, scene_color, wait_until }
+import ../helpers { has_mark, open_monday, wait_until }
 import ../rules/geyser { Geyser }
 import ../rules/helpers as rules
 import ../rules/week { Weekday }
@@ -54,11 +54,7 @@ test "a straining geyser says how high it would go, and then goes that high" {
   film = rules.play(Weekday.monday.plan(), [(Geyser.wren, 0, 70)], minutes: 80).film
   expect film.map(frame => frame.wren).max() == 32
   expect tab.texts(css(".wren .state")) == ["Ready for 32 m"]
-
-  // The mark is a row of dots, which are 8 units apart.
-  expect List
-    .filled_by(8, i => 165.0 + F64(i))
-    .any(x => scene_color(tab, x, -34.0 - 32.0 * 7.4).r > 200)
+  expect has_mark(tab, 205.0, 32)
   tab.click("Release Wren")
   wait_until(tab, "10:20 am")
   expect color(tab, 71, -20.0) == wren and color(tab, 71, -25.0) != wren

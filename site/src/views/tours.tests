@@ -1,5 +1,5 @@
-import test_tabs { BrowserTab, css }
-import ../helpers { open_monday, scene_color, wait_until }
+import test_tabs { BrowserTab, css, wait }
+import ../helpers { has_mark, open_monday, scene_color, wait_until }
 
 with test_tabs
 
@@ -9,6 +9,30 @@ fn first_visit(tab: BrowserTab) -> Text { tab.texts(css(".visit"))[0] }
 fn bubble(tab: BrowserTab) -> Str {
   color = scene_color(tab, -89.0, -124.0)
   if color.r > 240 { "gold" } else if color.r < 70 and color.g < 60 { "dark" } else { "none" }
+}
+
+// Whether anything stands in front of the sand, at chest height on the left of the boardwalk.
+fn has_party(tab: BrowserTab) -> Bool {
+  sand = scene_color(tab, 80.0, -38.0)
+  [-76.0, -65.0, -55.0, -44.0, -18.0].any(x => (scene_color(tab, x, -38.0).g - sand.g).abs() > 30)
+}
+
+test "a party is on the boardwalk only between its arrival and its departure" {
+  tab = open_monday()
+  tab.click("Open the park")
+  wait_until(tab, "9:59 am")
+  expect not has_party(tab)
+  wait_until(tab, "10:03 am")
+  expect has_party(tab)
+  wait_until(tab, "10:51 am")
+  expect not has_party(tab)
+}
+
+test "the height that's wished for is marked over its geyser" {
+  tab = open_monday()
+  wait(1s)
+  marks = [-205.0, 205.0].map(x => has_mark(tab, x, 26))
+  expect marks == [false, true] and not has_mark(tab, 205.0, 25)
 }
 
 test "the day's bookings are listed in order" {

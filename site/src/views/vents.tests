@@ -14,6 +14,11 @@ test "the gauges open at each chamber's own heat and weight of water" {
   // 2,600 of 3,000 barrels and 1,700 of 2,000, where a full chamber weighs 150 kPa.
   expect tab.texts(css(".gauge b")) == ["106 °C", "130 kPa", "103 °C", "127 kPa"]
   expect tab.texts(css(".state")) == ["Warming", "Warming"]
+
+  // Heron's heat, for one, is 16 of the 22 degrees from 90 to its notch, which is at 60%.
+  track = tab.bounding_boxes(css(".track"))[0].width
+  percents = tab.bounding_boxes(css(".track div")).map(bar => (bar.width / track * 100.0).round())
+  expect percents == [43.0, 17.0, 43.0, 20.0]
 }
 
 test "a held geyser hurries its neighbor, and blows when it's released" {
