@@ -7,7 +7,7 @@ import ../rules/wish { Wish }
 import ./color { Color, cream, ink, rgb }
 import ./pen { Pen, through }
 import ./shot { Shot }
-import ./stage { meter, vent_x, vent_y }
+import ./stage { meter, sky_top, vent_x, vent_y }
 import ./visitors { party_x }
 
 pub const gold = rgb(0xffc857)
@@ -49,7 +49,7 @@ pub fn draw_promise(pen: Pen, geyser: Geyser, meters: Int) {
 
 // A dotted line at a height over a vent. Its label is on the outer side if `side` is 1.
 fn draw_mark(pen: Pen, geyser: Geyser, meters: Int, label: Str, color: Color, side: F64) {
-  (x, y) = (vent_x(geyser), vent_y - F64(meters) * meter)
+  (x, y) = (vent_x(geyser), max(vent_y - F64(meters) * meter, sky_top + 15.0))
   line = through([(x - 44.0, y), (x + 44.0, y)])
   pen.stroke(line, 7.0, ink.fade(0.5))
   pen.dots(line, 4.0, 8.0, color)

@@ -22,30 +22,32 @@ fn row_of(eruption: Eruption) -> Row {
 
 pub view Eruptions() {
   live columns = [
-    data_table.column("geyser", "Geyser", width: 96),
+    data_table.column("geyser", "Geyser", width: 80),
     data_table.column("began", "Began", width: 100),
     data_table.column("meters", "Height", width: 92, numeric: true),
     data_table.column("ticks", "Lasted", width: 92, numeric: true),
-    data_table.column("seen_by", "Seen by", width: 180),
+    data_table.column("seen_by", "Seen by", width: 170),
   ]
   live rows = eruptions(game.day.film).map(eruption => row_of(eruption))
   live table = data_table.table(@rows, row => "{row.geyser} {row.began}", @columns)
 
-  <data_table.Table
-    table={@table}
-    label="Eruptions"
-    empty="Nothing erupted today."
-    class="eruptions"
-  >
-    view cell(row, field) {
-      match field {
-        "began" => "{game.plan.clock(row.began)}"
-        "meters" => "{row.meters} m"
-        "ticks" => "{span(row.ticks)}"
-        "seen_by" if row.seen_by.is_empty() => <span class="muted">"Nobody"</span>
-        else => "{@table.cell_text(row, field)}"
+  <div class="panel">
+    <data_table.Table
+      table={@table}
+      label="Eruptions"
+      empty="Nothing erupted today."
+      class="eruptions"
+    >
+      view cell(row, field) {
+        match field {
+          "began" => "{game.plan.clock(row.began)}"
+          "meters" => "{row.meters} m"
+          "ticks" => "{span(row.ticks)}"
+          "seen_by" if row.seen_by.is_empty() => <span class="muted">"Nobody"</span>
+          else => "{@table.cell_text(row, field)}"
+        }
       }
-    }
-  </data_table.Table>
-  if @table.page_count > 1 { <data_table.Footer table={@table}/> }
+    </data_table.Table>
+    if @table.page_count > 1 { <data_table.Footer table={@table}/> }
+  </div>
 }

@@ -28,7 +28,7 @@ pub view Evening() {
     <Timeline/>
     <div class="papers">
       <div class="column"><Log/><Ledger basin={game.day.basin}/></div>
-      <div class="column"><Eruptions/></div>
+      <Eruptions/>
     </div>
   </main>
 }

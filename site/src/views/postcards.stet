@@ -15,6 +15,8 @@ pub view Postcards() {
 }
 
 view Postcard(index: Int, tour: Tour) {
+  // There are three wordings of each message, so the second three cards are shifted by one.
+  live voice = game.plan.weather.seed + index + index / 3
   live is_granted = tour.is_granted(game.day.film)
   live times = photographs(tour, game.day.film).map(tick => game.plan.clock(tick)).join(" and ")
 
@@ -26,7 +28,7 @@ view Postcard(index: Int, tour: Tour) {
       on.mount={paint(element, tour)}
     ></canvas>
     <div class="back">
-      <p class="message">{message(tour, game.day.film, game.plan.weather.seed + index)}</p>
+      <p class="message">{message(tour, game.day.film, @voice)}</p>
       <span class="stamp" class.granted={@is_granted}>
         <Icon name={if @is_granted { icons.star } else { icons.cloud }}/>
         if @is_granted { "Granted" } else { "Missed" }
