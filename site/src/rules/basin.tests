@@ -66,7 +66,7 @@ test "whatever is held, the water stays liquid and the plumes stay in the pictur
   seed: u16,
   holds: List<(Geyser?, u8)>,
 ) {
-  weather = Weather { seed, inflow: 9 + seed % 12, fire: 85 + seed % 36 }
+  weather = Weather { seed, inflow: 9 + seed % 12, fire: 85 + seed % 41 }
   var basin = Basin(), tick = 0
   for (held, ticks) in holds {
     for _ in 0..ticks {
@@ -74,7 +74,7 @@ test "whatever is held, the water stays liquid and the plumes stay in the pictur
       tick += 1
       for chamber in [basin.chambers.heron, basin.chambers.wren] {
         expect 70 * degree < chamber.water.temperature < 140 * degree
-        expect chamber.plume <= 70
+        expect chamber.plume <= 54
       }
     }
   }
