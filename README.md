@@ -39,8 +39,8 @@ These are proved, for any weather and any sequence of holds. The proofs assume t
 overflows 64 bits, where a day's totals stay in the tens of thousands.
 
 - **All water is accounted for, in whole barrels.** The Kettle and each chamber hold just what they
-  opened with, plus what came in, less what went out, and never less than nothing. The two sides of
-  the ledger add up to the same total. There's a plume exactly when water leaves by that vent.
+  opened with, plus what came in, less what went out. The two sides of the ledger add up to the same
+  total. There's a plume exactly when water leaves by that vent.
 - **An eruption starts from heat and pressure.** A quiet geyser starts exactly when its vent is open
   and its chamber has water, and has reached both its boiling point and its bursting pressure. A held
   vent never erupts. The code that steps the basin is never given the tours. How heat and pressure

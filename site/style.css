@@ -3,6 +3,8 @@
 @palette { color: #e8863a }
 
 :root {
+  color-scheme: dark;
+
   --font-heading: "Iowan Old Style", Georgia, "DejaVu Serif", serif;
   --radius: 8px;
 
@@ -17,11 +19,8 @@
 }
 
 /* The look's grays lean toward the orange, so these bring its parts back to the color of the rock. */
-:root, .dark {
-  color-scheme: dark;
-
+.dark {
   --foreground: var(--cream);
-  --primary-text: var(--gold);
   --background: var(--panel);
   --card: var(--panel);
   --popover: var(--panel);
