@@ -36,7 +36,7 @@ The spec left these open, and this is what was decided.
 ## The rules that it keeps
 
 These are proved, for any weather and any sequence of holds. The proofs assume that no number
-overflows 64 bits, where a day's totals stay in the tens of thousands.
+overflows, and a day's totals stay in the tens of thousands.
 
 - **All water is accounted for, in whole barrels.** The Kettle and each chamber hold just what they
   opened with, plus what came in, less what went out. The two sides of the ledger add up to the same
