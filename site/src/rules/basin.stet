@@ -102,6 +102,13 @@ pub fn Basin.step(edit self, supply: Supply, held: Geyser?) {
   if held is some(geyser) { @feed_neighbor(geyser) }
 }
 
+// The basin one tick later, for claims, which can't call what edits.
+pub fn Basin.after(self, supply: Supply, held: Geyser?) -> Basin {
+  var next = copy self
+  next.step(supply, held)
+  next
+}
+
 // An eruption draws cold water in behind it, which chills the Kettle and the other chamber.
 fn Basin.erupt(edit self, held: Geyser?) {
   heron = @chambers.heron.vent(held == :heron)

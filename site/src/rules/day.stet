@@ -15,8 +15,26 @@ pub type Day {
   pub readonly holds: List<Geyser?> = [],
 }
   claim @film.size == @holds.size <= @length
+  // The weather and the holds are all that a day comes from, whatever code has handled it.
+  claim @basin == replay(@weather, @holds)
+  claim every tick in 0..@film.size { @film[tick] == plumes(replay(@weather, @holds[..tick + 1])) }
+  // The record never shows a plume over a vent that was held.
+  claim every tick in 0..@film.size {
+    if @holds[tick] is some(geyser) { @film[tick].of(geyser) == 0 }
+  }
 
-pub fn Day.new(weather: Weather, length: Size) -> Day { Day { weather, length } }
+// The basin after one step for each hold, in that tick's weather.
+pub spec fn replay(weather: Weather, holds: [Geyser?]) -> Basin {
+  if holds.is_empty() { return Basin() }
+  last = holds.size - 1
+  replay(weather, holds[..last]).after(weather.supply_at(last), holds[last])
+}
+
+pub fn Day.new(weather: Weather, length: Size) -> Day {
+  claim result.weather == weather and result.length == length and result.now() == 0
+
+  Day { weather, length }
+}
 
 // The number of ticks that have passed.
 pub fn Day.now(self) -> Size { @film.size }
@@ -25,6 +43,13 @@ pub fn Day.is_over(self) -> Bool { @film.size == @length }
 
 pub fn Day.step(edit self, held: Geyser?) {
   claim if old @is_over() { identical(self, old self) }
+  claim @weather == old @weather and @length == old @length
+
+  // The basin takes one step, with this tick's weather and the vent that's held, which is recorded.
+  claim if not old @is_over() {
+    @basin == (old @basin).after(@weather.supply_at(old @now()), held)
+      and @holds == old @holds + [held]
+  }
 
   // The film gains just the plumes that are really there, and its past never changes.
   claim if not old @is_over() {
