@@ -3,7 +3,7 @@ import ./geyser { Geyser }
 import ./log { describe_glimpse }
 import ./progress { span, tallest }
 import ./tour { Tour }
-import ./wish { Frame, Wish, sight_of }
+import ./wish { Frame, Wish, latest_turn, sight_of }
 
 // The ticks at which the pictures were taken. A pair that took turns gets a picture each.
 pub fn photographs(tour: Tour, film: [Frame]) -> List<Int> {
@@ -11,7 +11,7 @@ pub fn photographs(tour: Tour, film: [Frame]) -> List<Int> {
 
   seen = tour.seen(film)
   if seen.is_empty() { return [] }
-  if not tour.is_granted(film) {
+  :granted(granted) = tour.verdict(film) else {
     at = if tour.verdict(film) == :glimpsed { best(seen, :either) } else { seen.size / 2 }
     return [tour.arrives + at]
   }
@@ -20,21 +20,36 @@ pub fn photographs(tour: Tour, film: [Frame]) -> List<Int> {
     :tall(geyser, _) => [tour.arrives + best(seen, :height(geyser))]
     :together => [tour.arrives + best(seen, :both)]
     :alternating => {
-      (heron, wren) = (best(seen, :alone(:heron)), best(seen, :alone(:wren)))
-      [tour.arrives + min(heron, wren), tour.arrives + max(heron, wren)]
+      (first, second) = best_of_each_turn(seen, granted - tour.arrives)
+      [tour.arrives + first, tour.arrives + second]
     }
   }
 }
 
+// A frame from each of the two turns that granted "one, then the other" at the frame `granted`.
+fn best_of_each_turn(seen: [Frame], granted: Int) -> (Int, Int) {
+  :only(second) = sight_of(seen[granted]) else panic("a turn ends the pair")
+  earlier = latest_turn(second.neighbor(), seen[..=granted]) else panic("a turn begins the pair")
+  (best_of_stretch(seen, earlier), best_of_stretch(seen, granted))
+}
+
+// The best of the unbroken stretch of frames that have the same sight as the frame `at`.
+fn best_of_stretch(seen: [Frame], at: Int) -> Int {
+  sight = sight_of(seen[at])
+  var from = at, to = at + 1
+  while from > 0 and sight_of(seen[from - 1]) == sight { from -= 1 }
+  while to < seen.size and sight_of(seen[to]) == sight { to += 1 }
+  from + best(seen[from..to], :either)
+}
+
 // What a photographer is looking for.
-type Subject = either | both | height(Geyser) | alone(Geyser)
+type Subject = either | both | height(Geyser)
 
 fn Subject.score(self, frame: Frame) -> Int {
   match self {
     :either => max(frame.heron, frame.wren)
     :both => min(frame.heron, frame.wren)
     :height(geyser) => frame.of(geyser)
-    :alone(geyser) => if sight_of(frame) == :only(geyser) { frame.of(geyser) } else { 0 }
   }
 }
 

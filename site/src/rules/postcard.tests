@@ -18,6 +18,25 @@ test "a pair is caught together, or in a picture each" {
   expect card(:alternating, [(3, 45, 30), (20, 0, 20), (20, 30, 0)]).0 == [122, 142]
 }
 
+test "a taller glimpse isn't photographed in place of a turn that granted the wish" {
+  // Heron's first two ticks are no turn. Wren's turn runs from 107 to 126, and Heron's to 146.
+  expect card(:alternating, [(2, 45, 0), (5, 40, 20), (20, 0, 20), (20, 30, 0)]).0 == [126, 146]
+}
+
+test "nor is a taller turn that an overlap spoiled, or one that came after the wish" {
+  expect card(:alternating, [(15, 45, 0), (1, 40, 20), (15, 0, 20), (15, 30, 0)]).0 == [130, 145]
+  expect card(:alternating, [(15, 0, 20), (15, 30, 0), (15, 0, 35), (15, 45, 0)]).0 == [114, 129]
+}
+
+test "each turn is caught at its peak, however early or late in the turn that comes" {
+  turns = [(1, 0, 7), (2, 0, 25), (30, 0, 20), (3, 0, 0), (20, 30, 0), (1, 33, 0), (5, 28, 0)]
+  expect card(:alternating, turns).0 == [102, 156]
+}
+
+test "a turn that outlasts the visit is photographed before the party leaves" {
+  expect card(:alternating, [(80, 0, 20), (20, 30, 0), (9, 45, 0)]).0 == [179, 199]
+}
+
 test "a party that missed its wish sends what it did see" {
   expect card(:together, [(10, 0, 0), (10, 0, 18)])
     == ([119], "We saw Wren at 18 m. Not quite what we came for, but the sandwiches were good.")

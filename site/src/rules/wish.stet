@@ -37,7 +37,7 @@ pub spec fn completes(wish: Wish, seen: [Frame], at: Int) -> Bool {
   }
 }
 
-spec fn has_lasted(sight: Sight, seen: [Frame], at: Int) -> Bool {
+pub spec fn has_lasted(sight: Sight, seen: [Frame], at: Int) -> Bool {
   good_look - 1 <= at < seen.size
     and every i in at + 1 - good_look..=at { sight_of(seen[i]) == sight }
 }
@@ -91,10 +91,21 @@ fn is_steady(sight: Sight, seen: [Frame], at: Int) -> Bool {
 pub fn has_played_alone(geyser: Geyser, seen: [Frame]) -> Bool {
   claim result == had_its_turn(geyser, seen, seen.size - 1)
 
-  for at in reverse 0..seen.size {
-    if sight_of(seen[at]) == :both { return false }
-    if is_steady(:only(geyser), seen, at) { return true }
+  latest_turn(geyser, seen) is not none
+}
+
+// The last frame of the latest such turn.
+pub fn latest_turn(geyser: Geyser, seen: [Frame]) -> Int? {
+  claim (result is not none) == had_its_turn(geyser, seen, seen.size - 1)
+  claim if result is some(turn) {
+    has_lasted(:only(geyser), seen, turn)
+      and every i in turn..seen.size { sight_of(seen[i]) != :both }
   }
 
-  false
+  for at in reverse 0..seen.size {
+    if sight_of(seen[at]) == :both { return none }
+    if is_steady(:only(geyser), seen, at) { return at }
+  }
+
+  none
 }
