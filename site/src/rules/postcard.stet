@@ -3,11 +3,32 @@ import ./geyser { Geyser }
 import ./log { describe_glimpse }
 import ./progress { span, tallest }
 import ./tour { Tour }
-import ./wish { Frame, Wish, latest_turn, sight_of }
+import ./wish { Frame, Wish, completes, has_lasted, latest_turn, sight_of }
 
 // The ticks at which the pictures were taken. A pair that took turns gets a picture each.
 pub fn photographs(tour: Tour, film: [Frame]) -> List<Int> {
   claim every tick in result { tour.is_present(tick) and tick < film.size }
+  claim result.is_empty() == (film.size <= tour.arrives)
+
+  // The pictures bear out the verdict.
+  spec watched = tour.seen(film)
+  claim if tour.verdict(film) is :granted(tick) {
+    if tour.wish == :alternating {
+      result.size == 2
+        and show_the_turns(
+          watched,
+          tick - tour.arrives,
+          result[0] - tour.arrives,
+          result[1] - tour.arrives,
+        )
+    } else {
+      result.size == 1 and shows_the_wish(tour.wish, watched, film[result[0]])
+    }
+  }
+
+  claim if tour.verdict(film) == :glimpsed {
+    result.size == 1 and sight_of(film[result[0]]) != :nothing
+  }
 
   seen = tour.seen(film)
   if seen.is_empty() { return [] }
@@ -26,15 +47,50 @@ pub fn photographs(tour: Tour, film: [Frame]) -> List<Int> {
   }
 }
 
+// A tall plume is shown at the tallest that the party saw it.
+spec fn shows_the_wish(wish: Wish, seen: [Frame], picture: Frame) -> Bool {
+  :tall(geyser, meters) = wish else return sight_of(picture) == :both
+  picture.of(geyser) >= meters and every frame in seen { frame.of(geyser) <= picture.of(geyser) }
+}
+
+// The second picture is of the turn that granted the wish. The first is of an earlier full turn by
+// the other geyser, and the two don't overlap in between.
+spec fn show_the_turns(seen: [Frame], granted: Int, first: Int, second: Int) -> Bool {
+  0 <= first < second < seen.size
+    and (every i in first..=second { sight_of(seen[i]) != :both })
+    and any geyser: Geyser {
+      is_of_turn(geyser.neighbor(), seen, second, granted)
+        and any turn in 0..granted { is_of_turn(geyser, seen, first, turn) }
+    }
+}
+
+// The geyser has played alone for three minutes by the frame `turn`, and is alone all the way
+// between that and the picture.
+spec fn is_of_turn(geyser: Geyser, seen: [Frame], picture: Int, turn: Int) -> Bool {
+  has_lasted(:only(geyser), seen, turn)
+    and every i in min(picture, turn)..=max(picture, turn) { sight_of(seen[i]) == :only(geyser) }
+}
+
 // A frame from each of the two turns that granted "one, then the other" at the frame `granted`.
 fn best_of_each_turn(seen: [Frame], granted: Int) -> (Int, Int) {
+  proved require completes(:alternating, seen, granted)
+  claim never panics
+  claim show_the_turns(seen, granted, result.0, result.1)
+
   :only(second) = sight_of(seen[granted]) else panic("a turn ends the pair")
   earlier = latest_turn(second.neighbor(), seen[..=granted]) else panic("a turn begins the pair")
-  (best_of_stretch(seen, earlier), best_of_stretch(seen, granted))
+  pictures = (best_of_stretch(seen, earlier), best_of_stretch(seen, granted))
+  prove is_of_turn(second.neighbor(), seen, pictures.0, earlier)
+  prove is_of_turn(second.neighbor().neighbor(), seen, pictures.1, granted)
+  pictures
 }
 
 // The best of the unbroken stretch of frames that have the same sight as the frame `at`.
 fn best_of_stretch(seen: [Frame], at: Int) -> Int {
+  require 0 <= at < seen.size
+  claim 0 <= result < seen.size
+  claim every i in min(at, result)..=max(at, result) { sight_of(seen[i]) == sight_of(seen[at]) }
+
   sight = sight_of(seen[at])
   var from = at, to = at + 1
   while from > 0 and sight_of(seen[from - 1]) == sight { from -= 1 }
@@ -57,6 +113,7 @@ fn Subject.score(self, frame: Frame) -> Int {
 fn best(seen: [Frame], subject: Subject) -> Int {
   require not seen.is_empty()
   claim 0 <= result < seen.size
+  claim every frame in seen { subject.score(frame) <= subject.score(seen[result]) }
 
   var found = 0
   for at in 1..seen.size {
