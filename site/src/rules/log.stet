@@ -30,6 +30,14 @@ pub fn write_log(plan: Plan, day: Day) -> List<Entry> {
 
 // The parties that were there for any part of an eruption.
 pub fn witnesses(tours: [Tour], eruption: Eruption) -> List<Tour> {
+  claim if eruption.starts < eruption.ends {
+    every tour: Tour {
+      result.has(tour)
+        == (tours.has(tour)
+          and any tick in eruption.starts..eruption.ends { tour.is_present(tick) })
+    }
+  }
+
   tours.filter(tour => tour.arrives < eruption.ends and eruption.starts < tour.leaves)
 }
 

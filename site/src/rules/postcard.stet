@@ -143,6 +143,17 @@ pub fn message(tour: Tour, film: [Frame], voice: Int) -> Text {
   choices[voice.floor_mod(choices.size)]
 }
 
+// Change whatever you like before a party arrives or after it leaves, and its card is the same.
+pub proof fn tells_only_of_the_visit(tour: Tour, film: [Frame], other: [Frame], voice: Int) {
+  require film.size == other.size
+  require every tick in 0..film.size {
+    if tour.is_present(tick) { film[tick] == other[tick] }
+  }
+
+  claim photographs(tour, film) == photographs(tour, other)
+  claim message(tour, film, voice) == message(tour, other, voice)
+}
+
 fn delight(wish: Wish, seen: [Frame]) -> List<Text> {
   match wish {
     :tall(geyser, _) => [

@@ -55,6 +55,13 @@ fn so_far(wish: Wish, seen: [Frame]) -> Text {
 }
 
 pub fn tallest(geyser: Geyser, seen: [Frame]) -> Int {
+  claim every frame in seen { frame.of(geyser) <= result }
+  claim if seen.is_empty() {
+    result == 0
+  } else {
+    any frame in seen { frame.of(geyser) == result }
+  }
+
   seen.map(frame => frame.of(geyser)).max() else 0
 }
 

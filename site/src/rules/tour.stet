@@ -1,5 +1,5 @@
 // A tour group, and what it makes of the part of the day that it was there for.
-import ./wish { Frame, Wish, completes }
+import ./wish { Frame, Wish, completes, sight_of }
 
 // The group is present from the tick `arrives` until just before the tick `leaves`.
 pub data Tour { name: Text, people: Int, wish: Wish, arrives: Size, leaves: Size }
@@ -25,9 +25,14 @@ pub fn Tour.verdict(self, film: [Frame]) -> Verdict {
     @is_present(tick) and completes(@wish, seen, tick - @arrives)
   }
 
+  // The time that's given is the first at which the wish had come true.
+  claim if result is :granted(tick) {
+    every at in 0..tick - @arrives { not completes(@wish, seen, at) }
+  }
+
   claim if result is not :granted(_) {
     (result == :glimpsed)
-      == any tick in 0..film.size { @is_present(tick) and has_plume(film[tick]) }
+      == any tick in 0..film.size { @is_present(tick) and sight_of(film[tick]) != :nothing }
   }
 
   watched = @seen(film)
@@ -47,4 +52,16 @@ pub proof fn credits_only_the_visit(tour: Tour, film: [Frame], other: [Frame]) {
   }
 
   claim tour.verdict(film) == tour.verdict(other)
+}
+
+// Nothing that happens later takes a wish back, or changes the time at which it was granted.
+pub proof fn a_wish_stays_granted(tour: Tour, film: [Frame], earlier: Size) {
+  require earlier <= film.size
+
+  claim if tour.is_granted(film[..earlier]) { tour.verdict(film) == tour.verdict(film[..earlier]) }
+
+  prove every at in 0..tour.seen(film[..earlier]).size {
+    completes(tour.wish, tour.seen(film[..earlier]), at)
+      == completes(tour.wish, tour.seen(film), at)
+  }
 }
