@@ -54,6 +54,10 @@ pub type Basin {
       + @ledger.pushed.heron
       - @ledger.pushed.wren
       - @ledger.erupted.wren
+  // The books are never balanced by water that came back down a vent or through the crack.
+  claim every geyser: Geyser {
+    @ledger.erupted.of(geyser) >= 0 and @ledger.pushed.of(geyser) >= 0
+  }
 
 pub fn Basin.new() -> Basin {
   Basin {
@@ -93,6 +97,17 @@ pub fn Basin.step(edit self, supply: Supply, held: Geyser?) {
     if @chambers.of(geyser).is_erupting() { thrown > 0 and held != geyser } else { thrown == 0 }
   }
 
+  // A held chamber that's boiling feeds its neighbor, and an open one never does.
+  claim every geyser: Geyser {
+    chamber = @chambers.of(geyser)
+    fed = @ledger.pushed.of(geyser) - (old self).ledger.pushed.of(geyser)
+    if held != geyser or chamber.water.temperature < geyser.boiling_point {
+      fed == 0
+    } else {
+      fed > 0 or chamber.water.barrels == 0
+    }
+  }
+
   @erupt(held)
   @take_in(supply)
   @settle(:heron)
@@ -111,6 +126,14 @@ pub fn Basin.after(self, supply: Supply, held: Geyser?) -> Basin {
 
 // An eruption draws cold water in behind it, which chills the Kettle and the other chamber.
 fn Basin.erupt(edit self, held: Geyser?) {
+  claim every geyser: Geyser {
+    if @chambers.of(geyser).is_erupting() {
+      @kettle.temperature < old @kettle.temperature
+        and @chambers.of(geyser.neighbor()).water.temperature
+          < (old self).chambers.of(geyser.neighbor()).water.temperature
+    }
+  }
+
   heron = @chambers.heron.vent(held == :heron)
   wren = @chambers.wren.vent(held == :wren)
   @ledger.erupted.heron += heron

@@ -55,11 +55,64 @@ test "a geyser that's held past its bursting point goes higher" {
 
 test "an eruption drains and cools the Kettle" {
   var basin = Basin()
-  run_until_ready(edit basin, :wren, none)
+  run_until_ready(edit basin, each(Geyser.all), none)
   before = basin.kettle
   for _ in 0..60 { basin.step(calm, none) }
   expect basin.kettle.barrels < before.barrels
   expect basin.kettle.temperature < before.temperature
+}
+
+// A basin in which one geyser has strained for a while, and its neighbor has just lost its steam.
+fn about_to_blow(geyser: Geyser, supply: Supply, strain: Int) -> Basin {
+  var basin = Basin()
+  while not basin.chambers.of(geyser).is_ready() { basin.step(supply, geyser) }
+  for _ in 0..strain { basin.step(supply, geyser) }
+  let_off_steam(edit basin, geyser.neighbor())
+  basin
+}
+
+// This keeps a geyser quiet and leaves its water alone. Holding it would feed its neighbor.
+fn let_off_steam(edit basin: Basin, geyser: Geyser) {
+  basin.chambers.of(geyser) = Chamber(geyser, basin.chambers.of(geyser).water)
+}
+
+// The rock and the spring go on warming and filling a chamber, so an eruption is measured against a
+// twin basin that has none. This gives the two of them after each tick of it.
+fn with_and_without_eruption(geyser: Geyser, supply: Supply, strain: Int) -> List<(Basin, Basin)> {
+  var basin = about_to_blow(geyser, supply, strain), twin = copy basin
+  var pairs: List<(Basin, Basin)> = []
+  loop {
+    let_off_steam(edit basin, geyser.neighbor())
+    for quiet in Geyser.all { let_off_steam(edit twin, quiet) }
+    basin.step(supply, none)
+    twin.step(supply, none)
+    if not basin.chambers.of(geyser).is_erupting() { return pairs }
+    pairs.push((basin, twin))
+  }
+}
+
+test "from its first tick, an eruption leaves the Kettle and the neighbor cooler, and no fuller" {
+  geyser = each(Geyser.all)
+  supply = Supply { inflow: each(9, 14, 22), fire: each(92, 125) }
+  pairs = with_and_without_eruption(geyser, supply, each(0, 100))
+  expect pairs.size >= 50
+  for (basin, twin) in pairs {
+    neighbor = basin.chambers.of(geyser.neighbor()).water
+    undisturbed = twin.chambers.of(geyser.neighbor()).water
+    expect basin.kettle.temperature < twin.kettle.temperature
+    expect neighbor.temperature < undisturbed.temperature
+    expect basin.kettle.barrels <= twin.kettle.barrels and neighbor.barrels <= undisturbed.barrels
+  }
+}
+
+test "when the spring is low, a strong eruption draws the neighbor's water down into the Kettle" {
+  geyser = each(Geyser.all)
+  pairs = with_and_without_eruption(geyser, Supply { inflow: 9, fire: 100 }, 100)
+  (first, (last, twin)) = (pairs[0].0, pairs[pairs.size - 1])
+  level = last.chambers.of(geyser.neighbor()).water.barrels
+  expect level <= first.chambers.of(geyser.neighbor()).water.barrels - 100
+  expect level <= twin.chambers.of(geyser.neighbor()).water.barrels - 300
+  expect last.kettle.barrels <= first.kettle.barrels - 500
 }
 
 test "whatever is held, the water stays liquid and the plumes stay in the picture" (

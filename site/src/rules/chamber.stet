@@ -42,6 +42,7 @@ pub fn Chamber.is_erupting(self) -> Bool { @plume > 0 }
 pub fn Chamber.vent(edit self, is_held: Bool) -> Barrels {
   claim @water.barrels + result == old @water.barrels
   claim (result > 0) == @is_erupting()
+  claim @water.temperature <= old @water.temperature
   claim if is_held { not @is_erupting() }
   claim if not old @is_erupting() { @is_erupting() == (not is_held and old @is_ready()) }
 
