@@ -1,10 +1,13 @@
 import widgets/dialog
 import widgets/tooltips { Tooltips }
+import ./draw/lettering { Lettering, PaintedLettering }
 import ./game
 import ./views/controls
 import ./views/evening { Evening }
 import ./views/play { Play }
 import ./views/week { Week }
+
+with Lettering = PaintedLettering {}
 
 view Page() {
   <div

@@ -1,11 +1,16 @@
+import browser
 import test_tabs { BrowserTab, TestColor, css, open_tab, wait }
+import ./draw/lettering { Lettering }
 
-// A tab on Monday, before the park has opened. It draws one frame for each minute in the park.
-pub fn open_monday() -> BrowserTab {
+pub fn open_monday() -> BrowserTab { open_day("Begin Monday") }
+
+// A tab on the day that a button begins, before the park has opened. It draws one frame for each
+// minute in the park.
+pub fn open_day(button: Str) -> BrowserTab {
   tab = open_tab("/")
   tab.resize(1280, 800)
   tab.set_frame_rate(4)
-  tab.click("Begin Monday")
+  tab.click(button)
   tab
 }
 
@@ -43,3 +48,28 @@ pub fn has_mark(tab: BrowserTab, x: F64, meters: Int) -> Bool {
     .filled_by(8, i => x + F64(i))
     .any(at => scene_color(tab, at, -34.0 - 7.4 * F64(meters)).r > 200)
 }
+
+// With this in place, a test hears each call of Lettering.write, and no words are painted.
+pub data HeardLettering {}
+
+pub HeardLettering is Lettering {
+  fn write(self, _context: CanvasRenderingContext2D, _words: Str, _x: F64, _y: F64) {}
+}
+
+// Words, and where they are to the nearest unit of their picture.
+pub type Label = (Text, Int, Int)
+
+// What the canvases write in the next second, without repeats. The day should be standing still.
+pub fn read_labels() -> List<Label> {
+  earlier = Lettering.write.calls.size
+  wait(1s)
+  var labels: List<Label> = []
+  for call in Lettering.write.calls[earlier..] {
+    label: Label = (call.args.words, nearest(call.args.x), nearest(call.args.y))
+    if not labels.has(label) { labels.push(label) }
+  }
+
+  labels
+}
+
+fn nearest(place: F64) -> Int { place.round().to_int() else panic("a label has a place") }

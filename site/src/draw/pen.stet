@@ -2,6 +2,7 @@
 import browser
 import math { tau }
 import ./color { Color }
+import ./lettering { Lettering }
 
 pub type Point = (F64, F64)
 
@@ -125,7 +126,7 @@ pub fn Pen.write(
   @context.font = "600 {size}px system-ui, sans-serif"
   @context.text_align = align
   @context.fill_style = color.css()
-  @context.fill_text(words, x, y)
+  Lettering.write(@context, words, x, y)
 }
 
 pub fn through(points: [Point]) -> Path2D {

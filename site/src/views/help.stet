@@ -13,7 +13,9 @@ pub view Help(on.close, children: view()) {
       <li>"One erupts when its heat and its pressure have both passed their notches."</li>
       <li>"A held one waits and builds pressure, so it goes higher when you let go."</li>
       <li>"Meanwhile its steam pushes hot water through the crack, which hurries the other."</li>
-      <li>"An eruption drains and cools the Kettle that both draw on. Holding one cuts it short."</li>
+      <li>
+        "An eruption drains and cools the Kettle that both draw on. Holding one cuts it short."
+      </li>
     </ul>
     <h3>"The wishes"</h3>
     <ul>

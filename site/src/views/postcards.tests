@@ -1,5 +1,6 @@
 import test_tabs { BrowserTab, css, wait }
-import ../helpers { finish_day, open_monday, wait_until }
+import ../draw/lettering { Lettering }
+import ../helpers { HeardLettering, finish_day, open_monday, wait_until }
 
 with test_tabs
 
@@ -41,4 +42,31 @@ test "each party's postcard shows and tells what it saw, and can be saved" {
   expect test_tabs.becomes_true(5s, () => not tab.downloads().is_empty())
   saved = tab.downloads()[0]
   expect saved.name == "Monday - The Okafor family.png" and saved.body[1..4] == "PNG".bytes
+}
+
+// In this day, Wren peaks at 10:15, and both are up from 12:32. Wren is playing alone when the
+// Sketching Club arrives at 1:40, and Heron takes its turn at 2:06.
+test "each photograph is lettered with its time, and a pair is in order"
+    with Lettering = HeardLettering {} {
+  set_time_limit(4m)
+  tab = open_monday()
+  tab.click("Hold Wren")
+  tab.click("Open the park")
+  for (time, button) in [
+    ("10:15 am", "Release Wren"), ("11:35 am", "Hold Heron"), ("11:45 am", "Release Heron"),
+  ] {
+    wait_until(tab, time)
+    tab.click(button)
+  }
+
+  finish_day(tab)
+  expect tab.texts(css(".stamp")) == ["Granted", "Granted", "Granted"]
+  times =
+    Lettering.write.calls.map(call => "{call.args.words}").filter(words => words.contains(":"))
+  expect times == ["10:15 am", "12:32 pm", "1:40 pm", "2:06 pm"]
+  expect tab.name_of(css("#postcard-2")) == "The basin at 1:40 pm and 2:06 pm"
+
+  // Wren stands at 14 m in the left picture, and Heron at 31 m in the right.
+  expect has_plume(tab, 2, 0.7, 0.36, 0.44) and not has_plume(tab, 2, 0.52, 0.36, 0.44)
+  expect has_plume(tab, 2, 0.52, 0.56, 0.63)
 }

@@ -1,5 +1,8 @@
-import test_tabs { BrowserTab }
-import ../helpers { open_monday, scene_color, wait_until }
+import test_tabs { BrowserTab, css, wait }
+import ../draw/lettering { Lettering }
+import ../helpers {
+  HeardLettering, Label, open_day, open_monday, read_labels, scene_color, wait_until,
+}
 import ../rules/helpers as rules
 import ../rules/week { Weekday }
 
@@ -31,4 +34,60 @@ test "a chamber's water falls as it erupts" {
   expect scene_color(tab, heron_x, 104.0).g > 200
   wait_until(tab, "10:22 am")
   expect scene_color(tab, heron_x, 104.0).g < 140
+}
+
+fn temperatures() -> List<Label> { read_labels().filter(label => label.0.ends_with("°")) }
+
+// A label is 92 units to one side of its vent, and a meter is 7.4 units above -33.
+fn heights() -> List<Label> { read_labels().filter(label => label.0.ends_with(" m")) }
+
+test "each cave is lettered with its own name and temperature" with Lettering = HeardLettering {} {
+  tab = open_day(css(".wednesday"))
+  expect temperatures()
+    == [("The Kettle 100°", 0, 266), ("Heron 106°", -205, 160), ("Wren 103°", 205, 146)]
+  tab.click("Open the park")
+  wait_until(tab, "8:30 am")
+  tab.click("Pause")
+  basin = rules.play(Weekday.wednesday.plan(), [], minutes: 30).basin
+  waters = [basin.kettle, basin.chambers.heron.water, basin.chambers.wren.water]
+  expect waters.map(water => water.temperature) == [99_510, 111_397, 109_562]
+  expect temperatures().map(label => copy label.0) == ["The Kettle 99°", "Heron 111°", "Wren 109°"]
+}
+
+test "the promise is lettered only while a ready geyser is held"
+    with Lettering = HeardLettering {} {
+  set_time_limit(120s)
+  tab = open_monday()
+  tab.click("Hold Wren")
+  expect heights() == [("wish 26 m", 297, -225)]
+  tab.click("Open the park")
+  wait_until(tab, "10:10 am")
+  tab.click("Pause")
+  expect heights() == [("wish 26 m", 297, -225), ("now 32 m", 113, -270)]
+  tab.click("Release Wren")
+  expect heights() == [("wish 26 m", 297, -225)]
+  tab.click("Resume")
+  wait_until(tab, "10:12 am")
+  tab.click("Pause")
+  expect heights().is_empty()
+}
+
+test "Heron's promise is lettered over Heron, as it's shown on its panel"
+    with Lettering = HeardLettering {} {
+  set_time_limit(120s)
+  tab = open_day(css(".tuesday"))
+  tab.click("Hold Heron")
+  expect heights() == [("wish 40 m", -297, -329)]
+  tab.click("Open the park")
+  wait_until(tab, "11:40 am")
+  tab.click("Pause")
+  expect heights() == [("now 43 m", -113, -351)]
+  expect tab.texts(css(".heron .state")) == ["Ready for 43 m"]
+}
+
+// The other tests of lettering only hear it. Nothing but letters is this pale on a cave's label.
+test "lettering is really painted" {
+  tab = open_monday()
+  wait(1s)
+  expect List.filled_by(80, i => F64(i) - 40.0).any(x => scene_color(tab, x, 267.0).r > 180)
 }

@@ -1,5 +1,6 @@
 import test_tabs { BrowserTab, TestColor, css, wait }
-import ../helpers { has_mark, open_monday, wait_until }
+import ../draw/lettering { Lettering }
+import ../helpers { HeardLettering, has_mark, open_day, open_monday, read_labels, wait_until }
 import ../rules/geyser { Geyser }
 import ../rules/helpers as rules
 import ../rules/week { Weekday }
@@ -58,4 +59,31 @@ test "a straining geyser says how high it would go, and then goes that high" {
   tab.click("Release Wren")
   wait_until(tab, "10:20 am")
   expect color(tab, 71, -20.0) == wren and color(tab, 71, -25.0) != wren
+}
+
+// Each label along the foot of the chart, and the minute of the day that it stands under.
+fn hours(tab: BrowserTab, minutes_open: Int) -> List<(Text, F64)> {
+  labels = read_labels().filter(label => label.2 == 97)
+  width = tab.bounding_box(css("#timeline")).width
+  labels.map(((words, x, _)) => {
+    (copy words, (F64(x - 50) / (width - 68.0) * F64(minutes_open) / 5.0).round() * 5.0)
+  })
+}
+
+test "the hours are lettered at their times, and each geyser on its side"
+    with Lettering = HeardLettering {} {
+  tab = open_monday()
+  expect hours(tab, 360) == [
+    ("9 am", 0.0), ("10 am", 60.0), ("11 am", 120.0), ("12 pm", 180.0), ("1 pm", 240.0),
+    ("2 pm", 300.0),
+  ]
+  labels = read_labels()
+  expect labels.has(("Heron", 6, 58 - 12)) and labels.has(("Wren", 6, 58 + 12))
+}
+
+test "a phone letters every second hour, from the day's own opening"
+    with Lettering = HeardLettering {} {
+  tab = open_day(css(".sunday"))
+  tab.resize(360, 700)
+  expect hours(tab, 480) == [("4 pm", 0.0), ("6 pm", 120.0), ("8 pm", 240.0), ("10 pm", 360.0)]
 }
