@@ -66,3 +66,10 @@ pub fn Day.step(edit self, held: Geyser?) {
 pub fn plumes(basin: Basin) -> Frame {
   Pair { heron: basin.chambers.heron.plume, wren: basin.chambers.wren.plume }
 }
+
+// Two days with the same weather and the same holds go alike, whoever is booked.
+pub proof fn goes_alike(day: Day, other: Day) {
+  require day.weather == other.weather and day.holds == other.holds
+
+  claim day.film == other.film and day.basin == other.basin
+}

@@ -3,7 +3,6 @@
 import random
 import ./advice { next_step }
 import ./day { Day, ticks_per_minute }
-import ./geyser { Geyser }
 import ./tour { Tour }
 import ./weather { Weather }
 import ./week { Plan, booking }
@@ -30,8 +29,15 @@ const names: List<Text> = [
   "The Petrov cousins",
 ]
 
-// A day, and the holds that grant every wish in it.
-pub data Rehearsed { plan: Plan, holds: List<Geyser?> }
+// A day's plan, and that day played to its end twice: once with the holds that grant every wish in
+// it, and once with none, which grants nothing. A player who holds as either did gets the same day.
+pub type Rehearsed { pub readonly plan: Plan, coached: Day, idle: Day }
+  claim @coached.weather == @plan.weather and @coached.now() == @plan.length
+  claim @idle.weather == @plan.weather and @idle.now() == @plan.length
+  claim every held in @idle.holds { held is none }
+  claim every tour in @plan.tours {
+    tour.is_granted(@coached.film) and not tour.is_granted(@idle.film)
+  }
 
 pub fn open_season(seed: Int) -> Rehearsed {
   var dice = random.new(seed), best = rehearse(draft(edit dice))
@@ -87,7 +93,12 @@ fn describe(weather: Weather) -> Text {
 
 fn rehearse(plan: Plan) -> Rehearsed {
   var coached = Day(plan.weather, plan.length), idle = Day(plan.weather, plan.length)
-  for _ in 0..plan.length {
+  for tick in 0..plan.length {
+    invariant coached.weather == plan.weather and coached.length == plan.length
+    invariant idle.weather == plan.weather and idle.length == plan.length
+    invariant coached.now() == tick and idle.now() == tick
+    invariant every held in idle.holds { held is none }
+
     coached.step(next_step(plan.tours, coached).vent())
     idle.step(none)
   }
@@ -95,5 +106,5 @@ fn rehearse(plan: Plan) -> Rehearsed {
   // A wish that would come true anyway is no fun.
   tours =
     plan.tours.filter(tour => tour.is_granted(coached.film) and not tour.is_granted(idle.film))
-  Rehearsed { plan: Plan { ..plan, tours }, holds: coached.holds }
+  Rehearsed { plan: Plan { ..plan, tours }, coached, idle }
 }
