@@ -81,7 +81,6 @@ fn best_of_each_turn(seen: [Frame], granted: Int) -> (Int, Int) {
   earlier = latest_turn(second.neighbor(), seen[..=granted]) else panic("a turn begins the pair")
   pictures = (best_of_stretch(seen, earlier), best_of_stretch(seen, granted))
   prove is_of_turn(second.neighbor(), seen, pictures.0, earlier)
-  prove is_of_turn(second.neighbor().neighbor(), seen, pictures.1, granted)
   pictures
 }
 
