@@ -30,6 +30,11 @@ The spec left these open, and this is what was decided.
 - A tall plume has to come from the geyser that's named. Both together has to last three minutes. One
   and then the other is three minutes of each alone, with no overlap in between.
 - An eruption that's under way when a party arrives counts from that moment on.
+- The two pictures of one and then the other are of the turns that granted it, each at its tallest.
+- The height that's shown for a held geyser is for letting go and leaving both vents open. Moving
+  your hand straight to the other geyser can change it by a meter or so.
+- What an eruption drains and cools is the Kettle. The neighbor's chamber is left cooler than it
+  would have been, though the rock may still be warming it, and is drawn down as the Kettle runs low.
 - Each weekday always has the same weather, so it can be learned. Only its best result is saved, in
   the browser, and a day that's left unfinished is forgotten.
 
@@ -42,34 +47,59 @@ overflows, and a day's totals stay in the tens of thousands.
   opened with, plus what came in, less what went out. The two sides of the ledger add up to the same
   total. There's a plume exactly when water leaves by that vent.
 - **An eruption starts from heat and pressure.** A quiet geyser starts exactly when its vent is open
-  and its chamber has water, and has reached both its boiling point and its bursting pressure. A held
-  vent never erupts. The code that steps the basin is never given the tours. How heat and pressure
-  build up, and how high a plume goes, are only tested.
+  and its chamber has water, and has reached both its boiling point and its bursting pressure. How
+  heat and pressure build up, how pressure is reckoned, and how high a plume goes, are only tested.
+- **A day comes from its weather and your holds, and never from the tours.** At each tick the basin
+  takes one step, with that tick's weather and the vent that's held, and the record gains that hold
+  and the real plumes. Two days with the same weather and holds go alike. That the page passes on the
+  vent that you're pressing is only tested.
+- **A held vent never erupts,** and while its chamber is boiling and has water, it feeds its neighbor.
+  An open one never does.
+- **Each tick of an eruption takes heat from the Kettle and from the neighbor's chamber.** What that
+  comes to once the rock and the spring have had their turn is only tested.
+- **The height that's shown for a held geyser** is the tallest that it stands in the twelve ticks
+  after you let go, or until closing. That it goes no higher after those is only tested.
 - **Visitors credit only what they're there for.** Change anything before a party arrives or after it
-  leaves, and its verdict is the same. A wish is granted exactly when what the party saw meets it, and
-  the record that it's judged from gains just the real plumes at each tick. A postcard's photographs
-  are taken during the visit.
+  leaves, and its verdict, its message and the moments that it photographs are the same. A wish is
+  granted exactly when what the party saw meets it, at the first such moment, and stays granted. An
+  eruption's witnesses are just the parties that were there for part of it. Splitting the record into
+  eruptions is only tested.
+- **A photograph is taken during the visit, and bears out the verdict.** It shows the wished-for plume
+  at the tallest that the party saw, or both together, or the two turns that granted the wish, in
+  their order. A party that saw only some other plume has a picture of a plume. That's the choice of
+  the moment, and painting it is only tested.
+- **A day of open season can be won.** One way of holding grants all of its wishes, and doing nothing
+  grants none. That's so because each day is rehearsed as it's dealt, and other parties are dropped.
+  That at least four are left is only tested, for thirty days.
 
 These are only tested.
 
-- Holding a geyser makes it go higher and makes its neighbor erupt more often. An eruption drains and
-  cools the Kettle.
+- Holding a geyser makes it go higher and makes its neighbor erupt more often.
+- Either geyser's eruption drains and cools the Kettle. Beside a twin basin with no eruption, the
+  Kettle and the neighbor's chamber are cooler and no fuller at every tick. When the spring is low, a
+  strong eruption draws the neighbor's water down.
+- The height that's shown for a held geyser is the top of its whole eruption. That's tried at every
+  tick of the seven days, holding from opening or playing to win, and with generated weather and holds.
 - Every wish of the seven days can be granted, even by someone who's two minutes early or late, and
-  none is granted by doing nothing. The same goes for thirty days of open season, with exact timing.
-- The ranger's coaching wins its two days, and the height that's shown for a held geyser is the height
-  that it reaches. The dotted forecast is a guess from the average weather, and is meant to drift.
-- The words and figures of the log and the postcards, and which moment a photograph picks.
+  none is granted by doing nothing.
+- The ranger's coaching wins its two days. The dotted forecast is a guess from the average weather,
+  and is meant to drift.
+- The words and figures of the log and the postcards, and that a turn is photographed at its tallest.
 - Everything on the page. The tests play it in Chromium by mouse, touch and keys, interrupt presses,
   and read back the gauges, lists, ledger and table. They also sample the pixels of the plumes, the
   visitors, the chart and the postcards.
+- The lettering on the canvases: the caves' temperatures, the wished and promised heights, the chart's
+  hours and each photograph's time. The tests hear the words on their way to the canvas, and look at
+  the pixels of just one label.
 
-No test hears the sound, reads the lettering on a canvas, or checks the scenery.
+No test hears the sound, or checks the scenery, which includes a postcard's greeting and the signs for
+the spring and the creek.
 
 ## The code
 
 - `site/src/rules/` is the basin, the tours, the week and the log, with no state or views.
 - `site/src/draw/` paints the canvases. The park is a function of the day's record, which is how a
-  postcard can repaint any moment.
+  postcard can repaint any moment. Lettering goes through a port, so that a test can read it.
 - `site/src/game.stet` has the day that's being played, and `site/src/views/` has the screens.
 
 The page uses Stet's look, icons, dialog, shortcuts, tooltips and data_table. It leaves out these.
