@@ -82,3 +82,21 @@ test "a press that's interrupted doesn't leave the vent shut" {
   tab.cancel_touch()
   expect held(tab).is_empty()
 }
+
+test "lifting A doesn't let go of a vent that the left arrow has taken over" {
+  tab = open_monday()
+  tab.key_down("a")
+  wait(1s)
+  tab.key_down("left")
+  wait(1s)
+  tab.key_up("a")
+  expect held(tab) == ["Heron"]
+}
+
+test "a touch that's canceled doesn't let go of a vent that a key is holding" {
+  tab = open_monday()
+  tab.finger_down(css("#scene"), 700.0, 200.0)
+  tab.key_down("a")
+  tab.cancel_touch()
+  expect held(tab) == ["Heron"]
+}
