@@ -100,3 +100,57 @@ test "a touch that's canceled doesn't let go of a vent that a key is holding" {
   tab.cancel_touch()
   expect held(tab) == ["Heron"]
 }
+
+// The ways to press on a vent. A palm is a touch that's canceled and never lifted.
+type Way = letter | arrow | mouse | finger | palm
+
+table key_of(way: Way, geyser: Geyser) -> Str {
+  :letter | :heron => "a"
+  :letter | :wren  => "d"
+  _       | :heron => "left"
+  _       | :wren  => "right"
+}
+
+fn begin_press(tab: BrowserTab, way: Way, geyser: Geyser) {
+  match way {
+    :letter | :arrow => tab.key_down(key_of(way, geyser))
+    :mouse => {
+      tab.hover(css(".vent.{geyser.name} button"))
+      tab.pointer_down()
+    }
+    :finger | :palm =>
+      tab.finger_down(css("#scene"), if geyser == :heron { 100.0 } else { 700.0 }, 200.0)
+  }
+}
+
+fn end_press(tab: BrowserTab, way: Way, geyser: Geyser) {
+  match way {
+    :letter | :arrow => tab.key_up(key_of(way, geyser))
+    :mouse => tab.pointer_up()
+    :finger => tab.finger_up()
+    :palm => tab.cancel_touch()
+  }
+}
+
+// A test's browser cancels every touch at once, so a finger isn't paired with a palm.
+fn ways_beside(way: Way) -> List<Way> {
+  is_touch = way is :finger | :palm
+  Way.all.filter(other => other != way and not (is_touch and other is :finger | :palm))
+}
+
+test "of any two long presses, the later holds its vent until its own end" {
+  set_time_limit(120s)
+  earlier = each(Way.all)
+  tab = open_monday()
+  for later in ways_beside(earlier) {
+    for geyser in Geyser.all {
+      begin_press(tab, earlier, :heron)
+      begin_press(tab, later, geyser)
+      wait(500ms)
+      end_press(tab, earlier, :heron)
+      expect held(tab) == [geyser.title]
+      end_press(tab, later, geyser)
+      expect held(tab).is_empty()
+    }
+  }
+}
