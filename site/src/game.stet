@@ -52,7 +52,7 @@ pub fn change_speed() { @is_fast = not @is_fast }
 // For when the player's attention is somewhere else.
 pub fn stand_by() {
   @is_running = false
-  interrupt()
+  @grip = @grip.interrupt()
 }
 
 pub fn begin(chosen: Weekday) {
@@ -99,18 +99,19 @@ pub fn lift_pointer(event: PointerEvent) {
   @grip = @grip.lift(:pointer(event.id), event.time_stamp)
 }
 
+pub fn cancel_pointer(event: PointerEvent) { @grip = @grip.cancel(:pointer(event.id)) }
+
 pub fn press_key(event: KeyEvent) {
   geyser = vent_of_key(event.key.lower_ascii()) else return
   if event.ctrl or event.alt or event.meta { return }
   event.prevent_default()
   if not event.repeat {
-    @grip = @grip.press(geyser, :keyboard(geyser), event.time_stamp)
+    @grip = @grip.press(geyser, :keyboard(event.code), event.time_stamp)
   }
 }
 
 pub fn lift_key(event: KeyEvent) {
-  geyser = vent_of_key(event.key.lower_ascii()) else return
-  @grip = @grip.lift(:keyboard(geyser), event.time_stamp)
+  @grip = @grip.lift(:keyboard(event.code), event.time_stamp)
 }
 
 table vent_of_key(name: Str) -> Geyser? {
@@ -120,8 +121,6 @@ table vent_of_key(name: Str) -> Geyser? {
 }
 
 pub fn toggle(geyser: Geyser) { @grip = @grip.toggle(geyser) }
-
-pub fn interrupt() { @grip = @grip.interrupt() }
 
 task keep_time {
   run while @is_running

@@ -2,8 +2,9 @@
 // there until the next press.
 import ./geyser { Geyser }
 
-// Each finger and key is told apart, so that lifting one doesn't end another's press.
-pub type Presser = pointer(id: Int) | keyboard(Geyser)
+// Each finger and key is told apart, so that lifting one doesn't end another's press. A key goes by
+// its place on the keyboard, since its name can change while it's down.
+pub type Presser = pointer(id: Int) | keyboard(code: Text)
 
 pub type Grip = open | pressing(geyser: Geyser, by: Presser, since_ms: F64) | latched(Geyser)
 
@@ -16,18 +17,29 @@ pub fn Grip.held(self) -> Geyser? {
   }
 }
 
+fn Grip.is_pressed_by(self, by: Presser) -> Bool {
+  self is :pressing(_, presser, _) and presser == by
+}
+
 pub fn Grip.press(self, geyser: Geyser, by: Presser, now_ms: F64) -> Grip {
   claim result.held() != geyser.neighbor()
+  claim if @held() != geyser { result.held() == geyser and result.is_pressed_by(by) }
 
   if self is :latched(held) and held == geyser { :open } else { :pressing(geyser, by, now_ms) }
 }
 
 pub fn Grip.lift(self, by: Presser, now_ms: F64) -> Grip {
   claim result.held() is none or result.held() == @held()
+  claim if @is_pressed_by(by) { result is not :pressing(_, _, _) } else { identical(result, self) }
 
   :pressing(geyser, presser, since_ms) = self else return self
   if presser != by { return self }
   if now_ms - since_ms <= longest_tap_ms { :latched(geyser) } else { :open }
+}
+
+// For a touch that the browser takes back, which isn't a tap however short it was.
+pub fn Grip.cancel(self, by: Presser) -> Grip {
+  if @is_pressed_by(by) { :open } else { self }
 }
 
 // For a press whose end will never be heard, as when the window loses the focus.

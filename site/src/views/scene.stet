@@ -19,7 +19,7 @@ pub view Scene() {
     )}
     on.pointermove={}
     on.pointerup={game.lift_pointer(event)}
-    on.pointercancel={game.interrupt()}
+    on.pointercancel={game.cancel_pointer(event)}
     on.contextmenu={event.prevent_default()}
     on.mount={await animate(element)}
   ></canvas>

@@ -58,7 +58,7 @@ view HoldButton(geyser: Geyser, is_held: Bool) {
     on.pointerdown={game.press_pointer(geyser, event)}
     on.pointermove={}
     on.pointerup={game.lift_pointer(event)}
-    on.pointercancel={game.interrupt()}
+    on.pointercancel={game.cancel_pointer(event)}
     on.contextmenu={event.prevent_default()}
     // A click with no count came from a key or a screen reader, and so had no press before it.
     on.click={if event.click_count == 0 { game.toggle(geyser) }}
