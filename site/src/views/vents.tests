@@ -154,3 +154,12 @@ test "of any two long presses, the later holds its vent until its own end" {
     }
   }
 }
+
+test "the Release button lets go of a vent that a key is holding" {
+  tab = open_monday()
+  tab.key_down("d")
+  wait(1s)
+  tab.click("Release Wren")
+  tab.key_up("d")
+  expect held(tab).is_empty()
+}
