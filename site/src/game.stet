@@ -110,9 +110,7 @@ pub fn press_key(event: KeyEvent) {
   }
 }
 
-pub fn lift_key(event: KeyEvent) {
-  @grip = @grip.lift(:keyboard(event.code), event.time_stamp)
-}
+pub fn lift_key(event: KeyEvent) { @grip = @grip.lift(:keyboard(event.code), event.time_stamp) }
 
 table vent_of_key(name: Str) -> Geyser? {
   "a" or "arrowleft"  => Geyser.heron

@@ -52,3 +52,20 @@ pub fn Grip.interrupt(self) -> Grip {
 pub fn Grip.toggle(self, geyser: Geyser) -> Grip {
   if @held() == geyser { :open } else { :latched(geyser) }
 }
+
+// Once a vent has been pressed for longer than a tap, lifting the latest press opens it, even if
+// that press only took over a moment ago.
+pub proof fn a_long_hold_never_sticks(
+  geyser: Geyser,
+  first: Presser,
+  second: Presser,
+  began_ms: F64,
+  joined_ms: F64,
+  lifted_ms: F64,
+) {
+  require lifted_ms - began_ms > longest_tap_ms
+
+  spec pressed = Grip.open.press(geyser, first, began_ms)
+  claim pressed.lift(first, lifted_ms).held() is none
+  claim pressed.press(geyser, second, joined_ms).lift(second, lifted_ms).held() is none
+}
