@@ -25,7 +25,13 @@ pub fn Grip.press(self, geyser: Geyser, by: Presser, now_ms: F64) -> Grip {
   claim result.held() != geyser.neighbor()
   claim if @held() != geyser { result.held() == geyser and result.is_pressed_by(by) }
 
-  if self is :latched(held) and held == geyser { :open } else { :pressing(geyser, by, now_ms) }
+  match self {
+    :latched(held) if held == geyser => :open
+
+    // Taking over a press doesn't begin a new tap.
+    :pressing(held, _, since_ms) if held == geyser => :pressing(geyser, by, since_ms)
+    else => :pressing(geyser, by, now_ms)
+  }
 }
 
 pub fn Grip.lift(self, by: Presser, now_ms: F64) -> Grip {
