@@ -1,4 +1,4 @@
-import test_tabs { BrowserTab, css, wait }
+import test_tabs { BrowserTab, css, role, wait }
 import ../helpers { open_monday, scene_color, wait_until }
 import ../rules/geyser { Geyser }
 import ../rules/helpers as rules
@@ -162,4 +162,11 @@ test "the Release button lets go of a vent that a key is holding" {
   tab.click("Release Wren")
   tab.key_up("d")
   expect held(tab).is_empty()
+}
+
+test "the keyboard can find out what an eruption needs" {
+  tab = open_monday()
+  tab.press_in("Hold Heron", "shift+tab")
+  wait(1s)
+  expect tab.texts(role(:tooltip)) == ["An eruption needs 300 kPa"]
 }
