@@ -1,4 +1,4 @@
-import test_tabs { css, open_tab, wait }
+import test_tabs { BrowserTab, css, open_tab, wait }
 import ./helpers { clock, finish_day, open_monday, wait_until }
 
 with test_tabs
@@ -46,4 +46,19 @@ test "every screen fits a phone, where a tap on the picture holds a vent" {
 test "random play never breaks the page" {
   set_time_limit(120s)
   open_monday().run_random_steps(40)
+}
+
+fn tips_out_of_reach(tab: BrowserTab) -> List<Text> {
+  tab.texts(css(":is([data-tip], [title]):not(button:enabled, a[href], [tabindex='0'])"))
+}
+
+test "on every screen, whatever has a tooltip can take the focus" {
+  set_time_limit(120s)
+  tab = open_monday()
+  expect tab.count(css("[data-tip]")) > 0 and tips_out_of_reach(tab).is_empty()
+  tab.click("Open the park")
+  finish_day(tab)
+  expect tab.count(css(".postcard")) == 3 and tips_out_of_reach(tab).is_empty()
+  tab.click("Choose a day")
+  expect tips_out_of_reach(tab).is_empty()
 }
