@@ -42,7 +42,14 @@ fn state_of(chamber: Chamber, is_held: Bool) -> Text {
 
 // The notch, which marks what an eruption needs, is always 60% of the way along.
 view Gauge(name: Str, reading: Int, unit: Str, low: Int, needed: Int) {
-  <div class="gauge" class.enough={reading >= needed} data-tip="An eruption needs {needed} {unit}">
+  <div
+    class="gauge"
+    class.enough={reading >= needed}
+    role="group"
+    aria-label={name}
+    tabindex="0"
+    data-tip="An eruption needs {needed} {unit}"
+  >
     <span>{name}</span>
     <b>"{reading} {unit}"</b>
     <div class="track">
