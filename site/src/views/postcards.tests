@@ -70,3 +70,23 @@ test "each photograph is lettered with its time, and a pair is in order"
   expect has_plume(tab, 2, 0.7, 0.36, 0.44) and not has_plume(tab, 2, 0.52, 0.36, 0.44)
   expect has_plume(tab, 2, 0.52, 0.56, 0.63)
 }
+
+// In a picture of Wren alone, Heron's vent is at the left edge. Steam pales the sand behind it.
+fn has_wisp_over_heron(tab: BrowserTab, card: Int) -> Bool {
+  target = css("#postcard-{card}")
+  box = tab.bounding_box(target)
+  over_vent = tab.color_at(target, box.width * 0.05, box.height * 0.76)
+  sand = tab.color_at(target, box.width * 0.12, box.height * 0.76)
+  over_vent.b > sand.b + 25
+}
+
+test "a postcard shows steam over an open vent, and none over one that was held" {
+  set_time_limit(4m)
+  tab = open_monday()
+  tab.click("Open the park")
+  wait_until(tab, "12:45 pm")
+  tab.click("Hold Heron")
+  finish_day(tab)
+  expect tab.has_text(css(".log"), "Not a wisp from Heron for 2 h 15 min.")
+  expect [1, 2].map(card => has_wisp_over_heron(tab, card)) == [true, false]
+}
