@@ -22,7 +22,7 @@ pub fn draw_park(pen: Pen, bounds: Bounds, shot: Shot) {
   for index, tour in shot.plan.tours { draw_party(pen, shot, light, index, tour) }
   for geyser in Geyser.all {
     draw_cone(pen, light, geyser)
-    if shot.pose.reach.of(geyser) < 0.5 { draw_wisp(pen, shot, light, geyser) }
+    if shot.is_open(geyser) { draw_wisp(pen, shot, light, geyser) }
     draw_plume(pen, shot, light, geyser)
   }
 }

@@ -1,8 +1,8 @@
-// The picture side of a postcard, repainted from the film.
+// The picture side of a postcard, repainted from the day's record.
 import browser
+import ../rules/day { Day }
 import ../rules/geyser { Geyser }
 import ../rules/week { Plan }
-import ../rules/wish { Frame }
 import ./color { cream, ink, rgb }
 import ./park { draw_park }
 import ./pen { Pen, through }
@@ -12,12 +12,12 @@ import ./stage { Bounds, frame, meter, vent_x, vent_y }
 const border = 22.0
 const caption_height = 78.0
 
-pub fn draw_postcard(pen: Pen, plan: Plan, film: [Frame], ticks: [Int]) {
+pub fn draw_postcard(pen: Pen, plan: Plan, day: Day, ticks: [Int]) {
   pen.box(0.0, 0.0, pen.width, pen.height, cream)
   width = (pen.width - border) / F64(max(ticks.size, 1)) - border
   pane = Pen { ..pen, width, height: pen.height - border - caption_height }
   for i, tick in ticks {
-    shot = Shot { plan, film, tick: F64(tick) + 0.5, seconds: F64(tick) }
+    shot = Shot.recorded(plan, day, tick)
     pen.at(border + F64(i) * (width + border), border, () => draw_photograph(pane, shot))
   }
 

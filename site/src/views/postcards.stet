@@ -53,7 +53,7 @@ fn paint(canvas: HTMLCanvasElement, tour: Tour) {
   canvas.height = 640
   context = canvas.get_context("2d") else return
   pen = Pen(context, F64(canvas.width), F64(canvas.height))
-  draw_postcard(pen, game.plan, game.day.film, photographs(tour, game.day.film))
+  draw_postcard(pen, game.plan, game.day, photographs(tour, game.day.film))
 }
 
 fn save(tour: Tour) {
