@@ -8,7 +8,7 @@ import ./spirit { Pose }
 
 // `tick` is the frame of the film that's showing, and its fraction is how long it has shown for.
 // `seconds` moves the things that don't stop when the day is paused.
-pub data Shot { plan: read Plan, film: [Frame], tick: F64, seconds: F64, pose: Pose = Pose {} }
+pub data Shot { plan: read Plan, film: [Frame], tick: F64, seconds: F64, pose: Pose }
 
 // The park as it was at a tick that has passed.
 pub fn Shot.recorded(plan: Plan, day: Day, tick: Int) -> Shot {
@@ -16,7 +16,9 @@ pub fn Shot.recorded(plan: Plan, day: Day, tick: Int) -> Shot {
   claim result.film == day.film
   claim every geyser: Geyser { result.is_open(geyser) == (day.holds[tick] != geyser) }
 
-  Shot { plan, film: day.film, tick: F64(tick) + 0.5, seconds: F64(tick) }
+  var pose = Pose {}
+  if day.holds[tick] is some(held) { pose.reach.of(held) = 1.0 }
+  Shot { plan, film: day.film, tick: F64(tick) + 0.5, seconds: F64(tick), pose }
 }
 
 pub fn Shot.is_open(self, geyser: Geyser) -> Bool { @pose.reach.of(geyser) < 0.5 }
