@@ -170,3 +170,12 @@ test "the keyboard can find out what an eruption needs" {
   wait(1s)
   expect tab.texts(role(:tooltip)) == ["An eruption needs 300 kPa"]
 }
+
+test "a mouse that has rested on the pressure can go straight down and press the button" {
+  tab = open_monday()
+  tab.hover(css(".heron .gauge", showing: "Pressure"))
+  wait(1s)
+  tab.point_at("Hold Heron", 80.0, 10.0)
+  tab.pointer_down()
+  expect held(tab) == ["Heron"]
+}
