@@ -1,4 +1,4 @@
-import test_tabs { BrowserTab, css, open_tab, wait }
+import test_tabs { BrowserTab, css, open_tab, role, wait }
 import ./helpers { clock, finish_day, open_monday, wait_until }
 
 with test_tabs
@@ -61,4 +61,26 @@ test "on every screen, whatever has a tooltip can take the focus" {
   expect tab.count(css(".postcard")) == 3 and tips_out_of_reach(tab).is_empty()
   tab.click("Choose a day")
   expect tips_out_of_reach(tab).is_empty()
+}
+
+// A tooltip stays open while the pointer is on it, so it would take a press for what's under it.
+test "while a day is played, no tooltip lies over a button" {
+  set_time_limit(120s)
+  tab = open_monday()
+  (width, height) = each((1280, 800), (900, 600), (360, 1000))
+  tab.resize(width, height)
+  owners = ["Choose a day", "How to play", "Mute", "Start the day over", "Fast forward"].map(
+    name => role(:button, name)
+  )
+    + [css(".heron .gauge", showing: "Heat"), css(".heron .gauge", showing: "Pressure")]
+    + [css(".wren .gauge", showing: "Heat"), css(".wren .gauge", showing: "Pressure")]
+  expect tab.count(css("[data-tip]")) == owners.size
+  for owner in owners {
+    tab.hover(css(".clock"))
+    wait(1s)
+    tab.hover(owner)
+    wait(1s)
+    tip = tab.bounding_box(role(:tooltip))
+    expect not tab.bounding_boxes(css("button")).any(button => button.overlaps(tip))
+  }
 }
