@@ -49,6 +49,7 @@ view Gauge(name: Str, reading: Int, unit: Str, low: Int, needed: Int) {
     aria-label={name}
     tabindex="0"
     data-tip="An eruption needs {needed} {unit}"
+    data-tip-side="top"
   >
     <span>{name}</span>
     <b>"{reading} {unit}"</b>
