@@ -33,3 +33,15 @@ test "a day left alone ends with its log and its eruptions, and can be played ag
     and tab.is_visible("Open the park")
     and tab.is_visible("Hold Heron")
 }
+
+test "an eruption that's cut off short of three minutes isn't said to have lasted three" {
+  set_time_limit(120s)
+  tab = open_monday()
+  tab.click("Open the park")
+  wait_until(tab, "9:41 am")
+
+  // Wren began at the tick 194, and this is 205.
+  tab.click("Hold Wren")
+  finish_day(tab)
+  expect column(tab, 2)[0] == "9:38 am" and column(tab, 4)[0] == "2 min"
+}
