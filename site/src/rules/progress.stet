@@ -33,8 +33,9 @@ pub fn describe_wish(wish: Wish) -> Text {
 pub fn describe_visit(plan: Plan, tour: Tour, film: [Frame]) -> Text {
   if tour.verdict(film) is :granted(tick) { return "Granted at {plan.clock(tick)}" }
   match standing_of(tour, film) {
-    :expected => "Due in {span(tour.arrives - film.size)}"
-    :watching => "Here for {span(tour.leaves - film.size)}. {so_far(tour.wish, tour.seen(film))}"
+    :expected => "Due in {countdown(tour.arrives - film.size)}"
+    :watching =>
+      "Here for {countdown(tour.leaves - film.size)}. {so_far(tour.wish, tour.seen(film))}"
     else => if tour.verdict(film) == :glimpsed {
       "Left without their wish"
     } else {
@@ -66,8 +67,12 @@ pub fn tallest(geyser: Geyser, seen: [Frame]) -> Int {
 }
 
 // A part of a minute counts as a whole one, so that a countdown never shows zero.
+fn countdown(ticks: Int) -> Text { span(ticks.ceil_div(ticks_per_minute) * ticks_per_minute) }
+
+// How long something lasted, in the whole minutes that really passed.
 pub fn span(ticks: Int) -> Text {
-  minutes = ticks.ceil_div(ticks_per_minute)
+  minutes = ticks / ticks_per_minute
+  if minutes == 0 { return "under 1 min" }
   if minutes < 60 { return "{minutes} min" }
   if minutes % 60 == 0 { "{minutes / 60} h" } else { "{minutes / 60} h {minutes % 60} min" }
 }

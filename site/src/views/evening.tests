@@ -18,11 +18,11 @@ test "a day left alone ends with its log and its eruptions, and can be played ag
     == ["9:00 am", "10:00 am", "10:06 am", "11:40 am", "1:40 pm", "3:00 pm"]
   expect tab.is_visible("Pine Creek School came for both together. Saw only Wren at 20 m.")
 
-  // The first three run over the ticks 194 to 263, 328 to 415, and 426 to 498.
+  // The first three start at the ticks 194, 328 and 426, and last 69, 87 and 72, at five a minute.
   expect column(tab, 2)[..3] == ["9:38 am", "10:05 am", "10:25 am"]
   expect column(tab, 1).size == 11 and column(tab, 1)[..3] == ["Wren", "Heron", "Wren"]
   expect column(tab, 3)[..3] == ["20 m", "31 m", "20 m"]
-  expect column(tab, 4)[..3] == ["14 min", "18 min", "15 min"]
+  expect column(tab, 4)[..3] == ["13 min", "17 min", "14 min"]
   expect column(tab, 5)[..3] == ["Nobody", "The Okafor family", "The Okafor family"]
 
   tab.press("a")
