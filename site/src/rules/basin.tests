@@ -132,3 +132,15 @@ test "whatever is held, the water stays liquid and the plumes stay in the pictur
     }
   }
 }
+
+// This is the weather of the day that open season deals from the seed 276.
+test "a long hold over hot rock and a low spring stays in the picture too" {
+  weather = Weather { seed: 449_830, inflow: 10, fire: 119 }
+  var basin = Basin(), highest = 0
+  for tick in 0..645 {
+    basin.step(weather.supply_at(tick), if tick < 625 { some(Geyser.heron) } else { none })
+    highest = max(highest, basin.chambers.heron.plume)
+  }
+
+  expect 50 < highest <= 54
+}
