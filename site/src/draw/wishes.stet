@@ -1,6 +1,7 @@
 // The signs for what each party is hoping to see.
 import browser
 import math { tau }
+import ../rules/chamber { highest_plume }
 import ../rules/geyser { Geyser }
 import ../rules/tour { Tour }
 import ../rules/wish { Wish }
@@ -57,6 +58,9 @@ fn draw_mark(pen: Pen, geyser: Geyser, meters: Int, label: Str, color: Color, si
   pen.box(label_x - 48.0, y - 13.0, 96.0, 26.0, ink.fade(0.8), radius: 13.0)
   pen.write(label, label_x, y + 1.0, 15.0, color)
 }
+
+// Even the highest mark has its whole label in the scene.
+expect vent_y - F64(highest_plume) * meter - 13.0 >= sky_top
 
 fn draw_bubble(pen: Pen, x: F64, tour: Tour, is_granted: Bool) {
   pen.at(x, -124.0, () => {

@@ -13,6 +13,9 @@ const last_steam = 2500
 // A plume climbs by at most this many meters in a tick.
 const climb = 7
 
+// The scene has room for a plume of this many meters, and its label.
+pub const highest_plume = 53
+
 pub type Meters = Int where it >= 0
 
 pub type Chamber {
@@ -21,6 +24,7 @@ pub type Chamber {
   pub readonly steam: Int = 0,
   pub readonly plume: Meters = 0,
 }
+  claim @plume <= highest_plume
 
 pub fn Chamber.new(geyser: Geyser, water: Water) -> Chamber { Chamber { geyser, water } }
 

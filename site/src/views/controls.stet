@@ -77,7 +77,9 @@ pub view Controls() {
 }
 
 pub view BackButton() {
-  <Tool label="Choose a day" data-tip-side="right" on.click={leave()}><Icon name={icons.arrow_left}/></Tool>
+  <Tool label="Choose a day" data-tip-side="right" on.click={leave()}>
+    <Icon name={icons.arrow_left}/>
+  </Tool>
 }
 
 view Tool(label: Str, children: view(), ...button) {
