@@ -50,7 +50,7 @@ pub fn draw_promise(pen: Pen, geyser: Geyser, meters: Int) {
 
 // A dotted line at a height over a vent. Its label is on the outer side if `side` is 1.
 fn draw_mark(pen: Pen, geyser: Geyser, meters: Int, label: Str, color: Color, side: F64) {
-  (x, y) = (vent_x(geyser), max(vent_y - F64(meters) * meter, sky_top + 15.0))
+  (x, y) = (vent_x(geyser), vent_y - F64(meters) * meter)
   line = through([(x - 44.0, y), (x + 44.0, y)])
   pen.stroke(line, 7.0, ink.fade(0.5))
   pen.dots(line, 4.0, 8.0, color)

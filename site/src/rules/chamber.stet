@@ -58,7 +58,7 @@ pub fn Chamber.vent(edit self, is_held: Bool) -> Barrels {
 
   pressure = @pressure()
   thrown = @water.draw(max(1, pressure * @geyser.throat / 100))
-  @plume = max(1, min(@plume + climb, pressure * @geyser.reach / 1000))
+  @plume = min(@plume + climb, pressure * @geyser.reach / 1000).clamp(1, highest_plume)
   @steam -= @steam / 80 + 50
 
   // Water that flashes to steam takes its heat with it.
