@@ -81,6 +81,10 @@ pub fn Basin.underground(self) -> Int {
 pub fn Basin.step(edit self, supply: Supply, held: Geyser?) {
   claim @ledger.entered == old @ledger.entered + supply.inflow
 
+  // The creek gets just what the Kettle has no room for.
+  claim @ledger.spilled - old @ledger.spilled
+    == max(0, old @kettle.barrels + supply.inflow - kettle_capacity)
+
   // A quiet geyser erupts exactly when its vent is open and its chamber has the heat and pressure.
   claim every geyser: Geyser {
     before = (old self).chambers.of(geyser)
