@@ -15,10 +15,10 @@ test "the height that's promised for a held geyser is the height that it reaches
 }
 
 // The top of the eruption that begins at once if the hand is lifted, however long it lasts.
-fn height_reached(take day: Day, geyser: Geyser) -> Int? {
+fn height_reached(take day: Day, geyser: Geyser, next_held: Geyser? = none) -> Int? {
   var highest: Int? = none
   while not day.is_over() {
-    day.step(none)
+    day.step(next_held)
     meters = day.film[day.now() - 1].of(geyser)
     if meters == 0 { break }
     highest = max(highest else 0, meters)
@@ -70,6 +70,25 @@ test "the promise is kept in any season's weather, whatever was held before" (
   holds = List<Geyser?>.filled(200, none)
     + stretches.flat_map(((held, ticks)) => List.filled(ticks, held))
   expect broken_promises(weather, holds).is_empty()
+}
+
+test "moving the hand straight to the other geyser never costs height, and adds a meter at most" {
+  set_time_limit(120s)
+  weekday = each(Weekday.all)
+  plan = weekday.plan()
+  holds = each(
+    play(plan, solution(weekday)).holds,
+    List.filled(plan.length, some(Geyser.heron)),
+    List.filled(plan.length, some(Geyser.wren)),
+  )
+  var day = Day(plan.weather, plan.length)
+  for held in holds {
+    day.step(held)
+    geyser = held else continue
+    promised = height_if_released(day, geyser) else continue
+    reached = height_reached(day, geyser, next_held: geyser.neighbor()) else 0
+    expect promised <= reached <= promised + 1
+  }
 }
 
 test "the first eruption of a day is forecast to within a quarter of an hour" {
