@@ -15,6 +15,21 @@ There are seven days of about two minutes each, and an open season that deals ne
 
 It's written in Stet, whose pages are experimental, and it has been tried only in Chromium.
 
+## Questions for the owner
+
+- **Should every eruption visibly drain and cool what the two share?** The Kettle and the neighbor's
+  chamber end up cooler and no fuller than they would have been, but the spring and the rock can hide
+  that. In a week with no holds, a quarter of the eruptions lower the Kettle by under 50 of its 4,000
+  barrels, and two not at all. A stronger pull would mean tuning the seven days again.
+- **Should a longer hold always go higher?** The ranger says that it does. In fact the height levels
+  off, and then wanders with the weather and the neighbor, by as much as 9 m on Thursday. The other
+  choices are to reword the ranger, or to let a held chamber never lose pressure.
+- **Should a day outlast the page?** A reload forgets an unfinished day without asking, and leaving
+  the evening forgets its log and any postcards that weren't saved. Saving the holds would keep both.
+- **How much slack should a perfect day allow?** Open season is rehearsed by a player who's never late.
+  The ranger's way, a second late, wins about half of its days outright. On Saturday, the one known
+  solution wins about a third of the time if each move slips separately by up to two minutes.
+
 ## Playing
 
 Press on a geyser, or its button, to hold it until you let go. A tap leaves your hand there until the
@@ -26,13 +41,17 @@ The spec left these open, and this is what was decided.
 
 - An hour takes fifteen seconds. The day pauses when you look away, and you can move your hand while
   it's paused.
+- If two presses are down at once, the later has the hand, and only its own end lets go. A second
+  press on the same vent doesn't begin a new tap.
 - Holding a geyser that's erupting cuts it short.
+- No plume goes higher than 53 m, which is all that the scene has room for.
+- A countdown is rounded up to the minute, and how long something lasted is rounded down.
 - A tall plume has to come from the geyser that's named. Both together has to last three minutes. One
   and then the other is three minutes of each alone, with no overlap in between.
 - An eruption that's under way when a party arrives counts from that moment on.
 - The two pictures of one and then the other are of the turns that granted it, each at its tallest.
 - The height that's shown for a held geyser is for letting go and leaving both vents open. Moving
-  your hand straight to the other geyser can change it by a meter or so.
+  your hand straight to the other geyser can add a meter.
 - What an eruption drains and cools is the Kettle. The neighbor's chamber is left cooler than it
   would have been, though the rock may still be warming it, and is drawn down as the Kettle runs low.
 - Each weekday always has the same weather, so it can be learned. Only its best result is saved, in
@@ -45,16 +64,20 @@ overflows, and a day's totals stay in the tens of thousands.
 
 - **All water is accounted for, in whole barrels.** The Kettle and each chamber hold just what they
   opened with, plus what came in, less what went out. The two sides of the ledger add up to the same
-  total. There's a plume exactly when water leaves by that vent.
+  total. There's a plume exactly when water leaves by that vent, and the creek gets just what the
+  Kettle has no room for as the spring comes in.
 - **An eruption starts from heat and pressure.** A quiet geyser starts exactly when its vent is open
   and its chamber has water, and has reached both its boiling point and its bursting pressure. How
-  heat and pressure build up, how pressure is reckoned, and how high a plume goes, are only tested.
+  heat and pressure build up, how pressure is reckoned, and how long an eruption lasts, are only
+  tested. So is how high it goes, except that it's never over 53 m.
 - **A day comes from its weather and your holds, and never from the tours.** At each tick the basin
   takes one step, with that tick's weather and the vent that's held, and the record gains that hold
   and the real plumes. Two days with the same weather and holds go alike. That the page passes on the
   vent that you're pressing is only tested.
 - **A held vent never erupts,** and while its chamber is boiling and has water, it feeds its neighbor.
   An open one never does.
+- **Lifting one press never ends another, and lifting a long hold opens its vent,** even if a second
+  press has just taken it over. That the page tells its keys and fingers apart is only tested.
 - **Each tick of an eruption takes heat from the Kettle and from the neighbor's chamber.** What that
   comes to once the rock and the spring have had their turn is only tested.
 - **The height that's shown for a held geyser** is the tallest that it stands in the twelve ticks
@@ -67,7 +90,8 @@ overflows, and a day's totals stay in the tens of thousands.
 - **A photograph is taken during the visit, and bears out the verdict.** It shows the wished-for plume
   at the tallest that the party saw, or both together, or the two turns that granted the wish, in
   their order. A party that saw only some other plume has a picture of a plume. That's the choice of
-  the moment, and painting it is only tested.
+  the moment. The painter is given the day's real plumes and the vents that were open then, and the
+  painting itself is only tested.
 - **A day of open season can be won.** One way of holding grants all of its wishes, and doing nothing
   grants none. That's so because each day is rehearsed as it's dealt, and other parties are dropped.
   That at least four are left is only tested, for thirty days.
@@ -75,25 +99,27 @@ overflows, and a day's totals stay in the tens of thousands.
 These are only tested.
 
 - Holding a geyser makes it go higher and makes its neighbor erupt more often.
-- Either geyser's eruption drains and cools the Kettle. Beside a twin basin with no eruption, the
-  Kettle and the neighbor's chamber are cooler and no fuller at every tick. When the spring is low, a
-  strong eruption draws the neighbor's water down.
+- In average weather, the day's first eruption drains and cools the Kettle. Beside a twin basin with
+  no eruption, the Kettle and the neighbor's chamber are cooler and no fuller at every tick, for either
+  geyser. When the spring is low, a strong eruption draws the neighbor's water down.
 - The height that's shown for a held geyser is the top of its whole eruption. That's tried at every
   tick of the seven days, holding from opening or playing to win, and with generated weather and holds.
-- Every wish of the seven days can be granted, even by someone who's two minutes early or late, and
-  none is granted by doing nothing.
+  In those seven days, moving the hand straight across never lowers it.
+- Every wish of the seven days can be granted, even if all of the moves are two minutes early or all
+  are two minutes late, and none is granted by doing nothing.
 - The ranger's coaching wins its two days. The dotted forecast is a guess from the average weather,
   and is meant to drift.
 - The words and figures of the log and the postcards, and that a turn is photographed at its tallest.
-- Everything on the page. The tests play it in Chromium by mouse, touch and keys, interrupt presses,
-  and read back the gauges, lists, ledger and table. They also sample the pixels of the plumes, the
-  visitors, the chart and the postcards.
+- Everything on the page. The tests play it in Chromium by mouse, touch and keys, interrupt and
+  overlap presses, open the tooltips, and read back the gauges, lists, ledger and table. They also
+  sample the pixels of the plumes, the visitors, the chart and the postcards.
 - The lettering on the canvases: the caves' temperatures, the wished and promised heights, the chart's
   hours and each photograph's time. The tests hear the words on their way to the canvas, and look at
   the pixels of just one label.
 
 No test hears the sound, or checks the scenery, which includes a postcard's greeting and the signs for
-the spring and the creek.
+the spring and the creek. Nor can one send a key that comes up under another name, as A does on a Mac
+once Option is down.
 
 ## The code
 
