@@ -61,6 +61,7 @@ pub fn Day.step(edit self, held: Geyser?) {
   @basin.step(@weather.supply_at(@now()), held)
   @film.push(plumes(@basin))
   @holds.push(held)
+  prove replay(@weather, @holds) == (old @basin).after(@weather.supply_at(old @now()), held)
 }
 
 pub fn plumes(basin: Basin) -> Frame {
