@@ -15,21 +15,6 @@ There are seven days of about two minutes each, and an open season that deals ne
 
 It's written in Stet, whose pages are experimental, and it has been tried only in Chromium.
 
-## Questions for the owner
-
-- **Should every eruption visibly drain and cool what the two share?** The Kettle and the neighbor's
-  chamber end up cooler and no fuller than they would have been, but the spring and the rock can hide
-  that. In a week with no holds, a quarter of the eruptions lower the Kettle by under 50 of its 4,000
-  barrels, and two not at all. A stronger pull would mean tuning the seven days again.
-- **Should a longer hold always go higher?** The ranger says that it does. In fact the height levels
-  off, and then wanders with the weather and the neighbor, by as much as 9 m on Thursday. The other
-  choices are to reword the ranger, or to let a held chamber never lose pressure.
-- **Should a day outlast the page?** A reload forgets an unfinished day without asking, and leaving
-  the evening forgets its log and any postcards that weren't saved. Saving the holds would keep both.
-- **How much slack should a perfect day allow?** Open season is rehearsed by a player who's never late.
-  The ranger's way, a second late, wins about half of its days outright. On Saturday, the one known
-  solution wins about a third of the time if each move slips separately by up to two minutes.
-
 ## Playing
 
 Press on a geyser, or its button, to hold it until you let go. A tap leaves your hand there until the
@@ -50,12 +35,26 @@ The spec left these open, and this is what was decided.
   and then the other is three minutes of each alone, with no overlap in between.
 - An eruption that's under way when a party arrives counts from that moment on.
 - The two pictures of one and then the other are of the turns that granted it, each at its tallest.
+- A longer hold needn't go higher. The height builds up to a point, and then wanders with the weather
+  and the neighbor, by as much as 9 m on Thursday.
 - The height that's shown for a held geyser is for letting go and leaving both vents open. Moving
   your hand straight to the other geyser can add a meter.
-- What an eruption drains and cools is the Kettle. The neighbor's chamber is left cooler than it
-  would have been, though the rock may still be warming it, and is drawn down as the Kettle runs low.
-- Each weekday always has the same weather, so it can be learned. Only its best result is saved, in
-  the browser, and a day that's left unfinished is forgotten.
+- The passages that both depend on are the Kettle. An eruption need only leave it and the neighbor's
+  chamber cooler and no fuller than they would have been, and the spring and the rock can hide that.
+  In a week with no holds, a quarter of the eruptions lower the Kettle by under 50 of its 4,000
+  barrels, and two not at all.
+- The dotted forecast covers the next 90 minutes, or up to closing.
+- Mute means silence: no rumble, hiss, horn or chime.
+- Each weekday always has the same weather, so it can be learned.
+
+It has these limits.
+
+- Only each weekday's best result and the Mute button are saved, in the browser. A reload forgets an
+  unfinished day without asking, and leaving the evening forgets its log and any postcards that
+  weren't saved.
+- A perfect day has little slack. Open season is rehearsed by a player who's never late, and the
+  ranger's way, a second late, wins about half of its days outright. On Saturday, the one known
+  solution wins about a third of the time if each move slips separately by up to two minutes.
 
 ## The rules that it keeps
 
