@@ -20,3 +20,22 @@ test "doing what the ranger says grants the first wish" {
   expect tab.is_visible("1 of 3 granted")
   expect tab.texts(css(".radio")) == ["Nothing to do yet. Let the chambers fill and warm."]
 }
+
+test "a longer hold can go lower, and neither the radio nor How to play says otherwise" {
+  set_time_limit(120s)
+  tab = open_monday()
+  lesson = tab.texts(css(".radio.urgent"))[0]
+  tab.click("Hold Wren")
+  tab.click("Open the park")
+  wait_until(tab, "10:30 am")
+  expect tab.texts(css(".wren .state")) == ["Ready for 35 m"]
+  wait_until(tab, "12:00 pm")
+  expect tab.texts(css(".wren .state")) == ["Ready for 31 m"]
+  tab.click("How to play")
+  for words in [lesson, tab.texts(css(".help"))[0]] {
+    expect not words.contains("higher")
+    expect words.contains(
+      "builds height up to a point, after which it can fall, so watch the height that's shown"
+    )
+  }
+}
