@@ -1,4 +1,5 @@
 import ./week { Weekday }
+import ./wish { Wish }
 
 // How many wishes are granted by someone who does as they're told, some ticks late.
 fn granted_by_following(weekday: Weekday, lag: Int) -> Int {
@@ -27,4 +28,96 @@ test "the words suit what's being held" {
   expect step.words(:wren) == "Keep holding Wren until noon."
   expect Step.release("Ready.").words(:heron) == "Ready. Release Heron now!"
   expect Step.rest("Done.").words(:heron) == "You can release Heron. Done."
+}
+
+// All that the ranger may say, each with what has to be so at the time. A new line fails until it's
+// here.
+fn is_borne_out(why: Str, tours: [Tour], day: Day) -> Bool {
+  waiting = tours.filter(tour => day.now() < tour.leaves and not tour.is_granted(day.film))
+  here = waiting.filter(tour => tour.is_present(day.now()))
+  (heron, wren) = (day.basin.chambers.heron, day.basin.chambers.wren)
+  match why {
+    "That's everyone for today." => waiting.is_empty()
+    "Nothing to do yet. Let the chambers fill and warm." => here.is_empty()
+    "Let Heron play." => heron.is_erupting()
+    "Let Wren play." => wren.is_erupting()
+    "They're here, and it's ready." => here.any(tour => is_granted_by_letting_go(tour, day))
+    "Wren is up, and they want both." =>
+      wren.is_erupting() and here.any(tour => tour.wish == :together)
+    "Wren has had its turn." =>
+      not wren.is_erupting() and here.any(tour => tour.seen(day.film).any(it => it.wren > 0))
+    "The next party wants them to take turns." => waiting.first()?.wish == Wish.alternating
+
+    // These two are lessons, which the tests below try.
+    "That builds height up to a point, after which it can fall, so watch the height that's shown."
+      | "It will wait, and once it boils, its hot water can hurry Wren." => true
+    else => false
+  }
+}
+
+// The party is given time to stay for the plume's rise.
+fn is_granted_by_letting_go(tour: Tour, take day: Day) -> Bool {
+  for _ in 0..ticks_per_minute * 3 { day.step(none) }
+  Tour { ..tour, leaves: day.length }.is_granted(day.film)
+}
+
+type Stretches = List<(Geyser?, u8)> where it.size <= 8
+
+test "all that the ranger says is so, whatever the player did before starting to listen" (
+  stretches: Stretches,
+) {
+  plan = each(Weekday.all.filter(it => it.plan().is_coached)).plan()
+  own_holds = stretches.flat_map(((held, ticks)) => List.filled(ticks, held))
+  var day = Day(plan.weather, plan.length), untrue = Set<Text>()
+  while not day.is_over() {
+    step = next_step(plan.tours, day)
+    why = match step {
+      :rest(words) | :release(words) | :hold(_, words, _) => words
+    }
+
+    if not is_borne_out(why, plan.tours, day) { untrue.add(why) }
+    day.step(own_holds.get(day.now()) else step.vent())
+  }
+
+  expect untrue == Set<Text>()
+}
+
+test "a hold builds height up to a point, after which it can fall" {
+  plan = each(Weekday.all).plan()
+  geyser = each(Geyser.all)
+  var day = Day(plan.weather, plan.length), shown: List<Int> = []
+  for _ in 0..plan.length - 12 {
+    day.step(geyser)
+    if height_if_released(day, geyser) is some(meters) { shown.push(meters) }
+  }
+
+  top = shown.max() else 0
+  expect top >= shown[0] + 8
+  expect shown[shown.find(top) else 0..].any(meters => meters < top)
+}
+
+// The tick at which a geyser's next eruption begins, or closing time if there's none.
+fn next_start(take day: Day, geyser: Geyser, held: Geyser?) -> Int {
+  while not day.is_over() {
+    was_erupting = day.basin.chambers.of(geyser).is_erupting()
+    day.step(held)
+    if day.basin.chambers.of(geyser).is_erupting() and not was_erupting { break }
+  }
+
+  day.now()
+}
+
+test "a hold can hurry the other geyser, and mostly does, but not always" {
+  plan = each(Weekday.all).plan()
+  held = each(Geyser.all)
+  var day = Day(plan.weather, plan.length), gains: List<Int> = []
+  for tick in 0..plan.length - 90 * ticks_per_minute {
+    if tick % ticks_per_minute == 0 {
+      gains.push(next_start(day, held.neighbor(), none) - next_start(day, held.neighbor(), held))
+    }
+
+    day.step(none)
+  }
+
+  expect gains.min() == 0 and gains.count(ticks => ticks > 0) > gains.size * 3 / 4
 }

@@ -1,3 +1,6 @@
+import ./day { Day }
+import ./eruption { eruptions }
+import ./geyser { Geyser }
 import ./helpers { play, solution }
 
 test "every wish of every day can be granted, even two minutes early or late" {
@@ -28,4 +31,32 @@ test "the clock passes noon and midnight" {
 
 test "the week ends on Sunday" {
   expect Weekday.monday.next() == Weekday.tuesday and Weekday.sunday.next() is none
+}
+
+// The ticks that a chamber takes to come to the boil, on a day with no holds.
+fn time_to_boil(plan: Plan, geyser: Geyser) -> Int {
+  var day = Day(plan.weather, plan.length)
+  while not day.basin.chambers.of(geyser).is_boiling() { day.step(none) }
+  day.now()
+}
+
+// The barrels in the chambers, added up over each tick of the first six hours.
+fn fullness(plan: Plan) -> Int {
+  var day = Day(plan.weather, 6 * ticks_per_hour), barrels = 0
+  while not day.is_over() {
+    day.step(none)
+    barrels += Geyser.all.sum(geyser => day.basin.chambers.of(geyser).water.barrels)
+  }
+
+  barrels
+}
+
+test "what the outlooks say of the geysers is so" {
+  plans = Weekday.all.map(weekday => weekday.plan())
+  expect time_to_boil(tuesday, :heron) > time_to_boil(tuesday, :wren)
+  expect time_to_boil(tuesday, :heron) > time_to_boil(monday, :heron)
+  expect plans.max_by(plan => time_to_boil(plan, :heron))?.title == "Wednesday"
+  expect plans.max_by(fullness)?.title == "Wednesday"
+  expect plans.min_by(fullness)?.title == "Thursday"
+  expect plans.max_by(plan => eruptions(play(plan, []).film).size)?.title == "Saturday"
 }
