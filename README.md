@@ -97,7 +97,10 @@ overflows, and a day's totals stay in the tens of thousands.
 
 These are only tested.
 
-- Holding a geyser makes it go higher and makes its neighbor erupt more often.
+- On each of the seven days, a hold from opening builds height up to a point, after which it falls at
+  times. A hold makes the neighbor erupt more often, and mostly brings its next eruption sooner.
+- What the ranger and How to play say of the geysers is true of them. Each line of coaching is checked
+  whenever it's said in generated play, and the outlooks against their days.
 - In average weather, the day's first eruption drains and cools the Kettle. Beside a twin basin with
   no eruption, the Kettle and the neighbor's chamber are cooler and no fuller at every tick, for either
   geyser. When the spring is low, a strong eruption draws the neighbor's water down.

@@ -35,7 +35,7 @@ fn for_height(tour: Tour, day: Day, geyser: Geyser, meters: Int) -> Step {
 
   :hold(
     geyser,
-    "The longer it strains, the higher it goes.",
+    "That builds height up to a point, after which it can fall, so watch the height that's shown.",
     "they're here and it's ready for {meters} m",
   )
 }
@@ -47,7 +47,11 @@ fn for_together(tour: Tour, day: Day) -> Step {
     return :release("Wren is up, and they want both.")
   }
 
-  :hold(:heron, "It will wait, and its hot water will hurry Wren.", "Wren erupts in front of them")
+  :hold(
+    :heron,
+    "It will wait, and once it boils, its hot water can hurry Wren.",
+    "Wren erupts in front of them",
+  )
 }
 
 fn for_alternating(tour: Tour, day: Day) -> Step {

@@ -10,11 +10,18 @@ pub view Help(on.close, children: view()) {
     </p>
     <h3>"The geysers"</h3>
     <ul>
-      <li>"One erupts when its heat and its pressure have both passed their notches."</li>
-      <li>"A held one waits and builds pressure, so it goes higher when you let go."</li>
-      <li>"Meanwhile its steam pushes hot water through the crack, which hurries the other."</li>
+      <li>"An open one erupts once its heat and its pressure have both reached their notches."</li>
       <li>
-        "An eruption drains and cools the Kettle that both draw on. Holding one cuts it short."
+        "A held one waits. Holding builds height up to a point, after which it can fall, so watch "
+        "the height that's shown."
+      </li>
+      <li>
+        "Once a held one boils, its steam pushes hot water through the crack, which can hurry the "
+        "other."
+      </li>
+      <li>
+        "An eruption spends water that the Kettle has to replace, and takes heat from the Kettle "
+        "and the other chamber. Holding one cuts it short."
       </li>
     </ul>
     <h3>"The wishes"</h3>
@@ -28,7 +35,7 @@ pub view Help(on.close, children: view()) {
     </ul>
     <p>
       "A party counts only what it's there to see. The dotted shapes on the chart are the ranger's "
-      "guess at the next 90 minutes, if your hand stays where it is."
+      "guess at the next 90 minutes, or up to closing, if your hand stays where it is."
     </p>
     children()
     <footer><button class="primary" on.click={on.close()}>"Close"</button></footer>

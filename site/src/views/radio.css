@@ -19,11 +19,15 @@
   font-weight: 600;
 }
 
-/* Room is kept for two lines, so that the picture doesn't jump under a finger. */
-@media (max-width: 1100px) {
+/* Room is kept for the longest lesson, so that the picture doesn't jump under a finger. */
+@media (max-width: 1240px) {
   .radio {
     min-height: 3.1rem;
     padding-inline: 0.6rem;
     font-size: 0.85rem;
   }
+}
+
+@media (max-width: 480px) {
+  .radio { min-height: 3.75rem; }
 }

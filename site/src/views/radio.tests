@@ -5,8 +5,9 @@ with test_tabs
 
 test "doing what the ranger says grants the first wish" {
   tab = open_monday()
-  expect tab.texts(css(".radio.urgent"))
-    == ["Hold Wren shut. The longer it strains, the higher it goes."]
+  expect tab.texts(css(".radio.urgent")) == [
+    "Hold Wren shut. That builds height up to a point, after which it can fall, so watch the height that's shown.",
+  ]
   tab.click("Hold Wren")
   expect tab.texts(css(".radio")) == ["Open the park when you're ready."]
   tab.click("Open the park")
@@ -37,5 +38,17 @@ test "a longer hold can go lower, and neither the radio nor How to play says oth
     expect words.contains(
       "builds height up to a point, after which it can fall, so watch the height that's shown"
     )
+  }
+}
+
+test "the picture keeps its place when the longest lesson gives way to a short line" {
+  tab = open_monday()
+  for width in [360, 390, 500, 900, 1150, 1280] {
+    tab.resize(width, 800)
+    place = tab.bounding_box(css("#scene"))
+    tab.press("d")
+    expect tab.is_visible("Open the park when you're ready.")
+    expect tab.bounding_box(css("#scene")) == place
+    tab.press("d")
   }
 }
