@@ -52,3 +52,12 @@ test "the picture keeps its place when the longest lesson gives way to a short l
     tab.press("d")
   }
 }
+
+test "Monday's outlook shows beside the coaching, until the park opens" {
+  outlook = "Clear and still. Three small parties are booked, with time to spare between them."
+  tab = open_monday()
+  expect tab.is_visible(outlook) and tab.has_text(css(".radio.urgent"), "Hold Wren shut.")
+  tab.click("Open the park")
+  wait_until(tab, "9:02 am")
+  expect not tab.is_visible(outlook) and tab.has_text(css(".radio.urgent"), "Hold Wren shut.")
+}
