@@ -1,5 +1,6 @@
 import test_tabs { css }
 import ../helpers { open_monday, wait_until }
+import ../rules/week { Weekday }
 
 with test_tabs
 
@@ -60,4 +61,19 @@ test "Monday's outlook shows beside the coaching, until the park opens" {
   tab.click("Open the park")
   wait_until(tab, "9:02 am")
   expect not tab.is_visible(outlook) and tab.has_text(css(".radio.urgent"), "Hold Wren shut.")
+}
+
+test "every day shows its own outlook, once, before the park opens" {
+  set_time_limit(120s)
+  tab = open_monday()
+  for weekday in Weekday.all {
+    tab.click("Choose a day")
+    tab.click(css(".{weekday.name}"))
+    expect tab.count(css("p", text: weekday.plan().outlook)) == 1
+    expect tab.is_visible(weekday.plan().outlook)
+  }
+
+  tab.click("Choose a day")
+  tab.click(css(".season"))
+  expect tab.has_text(css("main"), "Every wish today can be granted.")
 }
