@@ -43,6 +43,8 @@ The spec left these open, and this is what was decided.
   chamber cooler and no fuller than they would have been, and the spring and the rock can hide that.
   In a week with no holds, a quarter of the eruptions lower the Kettle by under 50 of its 4,000
   barrels, and two not at all.
+- Monday and Tuesday show their outlook above the coaching until the park opens. The other days show
+  theirs all day.
 - The dotted forecast covers the next 90 minutes, or up to closing.
 - Mute means silence: no rumble, hiss, horn or chime.
 - Each weekday always has the same weather, so it can be learned.

@@ -13,6 +13,15 @@
 
 .radio :global(svg) { flex: none; }
 
+.outlook {
+  margin: 0;
+  padding: 0.45rem 1rem;
+  border-bottom: 1px solid var(--border);
+  background: var(--panel);
+  line-height: 1.25;
+  text-align: center;
+}
+
 .urgent {
   color: var(--ink);
   background: var(--gold);
@@ -21,8 +30,9 @@
 
 /* Room is kept for the longest lesson, so that the picture doesn't jump under a finger. */
 @media (max-width: 1240px) {
-  .radio {
-    min-height: 3.1rem;
+  .radio { min-height: 3.1rem; }
+
+  .radio, .outlook {
     padding-inline: 0.6rem;
     font-size: 0.85rem;
   }

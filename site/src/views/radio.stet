@@ -1,4 +1,5 @@
-// A line from the ranger: coaching on the first days, and the day's outlook on the rest.
+// A line from the ranger: coaching on the first days, and the day's outlook on the rest. A coached
+// day has its outlook too, until the park opens.
 import icons { Icon }
 import ../game
 import ../rules/advice { Step, next_step }
@@ -7,10 +8,13 @@ pub view Radio() {
   live step = if game.plan.is_coached { some(next_step(game.plan.tours, game.day)) } else { none }
   live is_urgent = @step is some(step) and step.vent() != game.held
 
-  <p class="radio" class.urgent={@is_urgent} role="status">
-    <Icon name={icons.radio}/>
-    <span>{words(@step)}</span>
-  </p>
+  <div>
+    if game.plan.is_coached and game.day.now() == 0 { <p class="outlook">{game.plan.outlook}</p> }
+    <p class="radio" class.urgent={@is_urgent} role="status">
+      <Icon name={icons.radio}/>
+      <span>{words(@step)}</span>
+    </p>
+  </div>
 }
 
 fn words(coaching: Step?) -> Text {
