@@ -24,7 +24,7 @@ pub fn wait_until(tab: BrowserTab, time: Str) {
   expect clock(tab) == time
 }
 
-fn minute_of(time: Str) -> Int {
+pub fn minute_of(time: Str) -> Int {
   numbers = time.replace(":", " ").split(' ').list().filter_map(part => part.to_int())
   numbers[0] % 12 * 60 + numbers[1] + (if time.ends_with("pm") { 12 * 60 } else { 0 })
 }

@@ -1,6 +1,8 @@
-import test_tabs { BrowserTab, css, open_blank_tab }
-import ../helpers { wait_until }
-import ../rules/week { Weekday }
+import test_tabs { BrowserTab, css, open_blank_tab, wait }
+import ../helpers { clock, minute_of, wait_until }
+import ../rules/day { ticks_per_minute }
+import ../rules/progress { describe_wish, span }
+import ../rules/week { Plan, Weekday }
 
 with test_tabs
 
@@ -43,4 +45,52 @@ test "a phone shows the controls and both of Friday's first parties without scro
   expect controls_out_of_view(tab) == []
   expect shows_party(tab, "Heron at 38 m", "Here for 26 min")
   expect shows_party(tab, "Both together", "Here for 36 min")
+}
+
+// The wish and countdown of each party that's present, or else of the next one due.
+fn parties_to_show(plan: Plan, now: Int) -> List<(Text, Text)> {
+  present = plan.tours.filter(tour => tour.arrives <= now < tour.leaves)
+  if present.is_empty() and plan.tours.first_where(tour => now < tour.arrives) is some(next) {
+    return [(describe_wish(next.wish), "Due in {span(next.arrives - now)}")]
+  }
+
+  present.map(tour => (describe_wish(tour.wish), "Here for {span(tour.leaves - now)}"))
+}
+
+fn expect_all_in_view(tab: BrowserTab, plan: Plan) {
+  now = (minute_of(clock(tab)) - plan.opens) * ticks_per_minute
+  expect controls_out_of_view(tab) == []
+  expect tab.bounding_box(css("#scene")).height >= 240.0
+  for (wish, countdown) in parties_to_show(plan, now) { expect shows_party(tab, wish, countdown) }
+}
+
+test "all through every day, a phone shows what's needed to play, and nothing moves under a finger" {
+  set_time_limit(120s)
+  weekday = each(Weekday.all)
+  plan = weekday.plan()
+  tab = open_on_phone(weekday)
+  expect_all_in_view(tab, plan)
+  buttons = tab.bounding_boxes(css(".vent button"))
+  tab.click("Open the park")
+  wait(1s)
+  scene = tab.bounding_box(css("#scene"))
+
+  // At fast forward, a second is twelve minutes.
+  tab.click("Fast forward")
+  while minute_of(clock(tab)) + 12 < plan.opens + plan.length / ticks_per_minute {
+    wait(1s)
+    expect_all_in_view(tab, plan)
+    expect tab.bounding_boxes(css(".vent button")) == buttons
+    expect tab.bounding_box(css("#scene")) == scene
+  }
+}
+
+test "a party that has its wish keeps its countdown on a phone" {
+  tab = open_on_phone(:monday)
+  tab.press("d")
+  tab.click("Open the park")
+  wait_until(tab, "10:12 am")
+  tab.press("d")
+  wait_until(tab, "10:15 am")
+  expect tab.is_visible("1 of 3 granted") and shows_party(tab, "Wren at 26 m", "Here for 35 min")
 }
