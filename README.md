@@ -45,6 +45,9 @@ The spec left these open, and this is what was decided.
   barrels, and two not at all.
 - Monday and Tuesday show their outlook above the coaching until the park opens. The other days show
   theirs all day.
+- On a phone of 390 by 750, the clock, Pause, the scene, both Hold buttons, and the wish and countdown
+  of each party that's present, or else of the next one due, show without scrolling. The chart, the
+  whole list of tours and the ledger are below them.
 - The dotted forecast covers the next 90 minutes, or up to closing.
 - Mute means silence: no rumble, hiss, horn or chime.
 - Each weekday always has the same weather, so it can be learned.

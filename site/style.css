@@ -31,7 +31,7 @@
   --muted-foreground: var(--faint);
 }
 
-body {
+html, body {
   margin: 0;
   background: var(--night);
 }

@@ -22,6 +22,28 @@ pub fn standing_of(tour: Tour, film: [Frame]) -> Standing {
   }
 }
 
+// The parties that are present, or else the next one due.
+pub fn at_hand(tours: [Tour], now: Int) -> List<Tour> {
+  spec is_anyone_here = any tour in tours { tour.is_present(now) }
+  claim if is_anyone_here {
+    every tour: Tour { result.has(tour) == (tours.has(tour) and tour.is_present(now)) }
+  }
+
+  claim result.is_empty() == every tour in tours { tour.leaves <= now }
+  claim if not is_anyone_here {
+    result.size <= 1 and every next in result {
+      tours.has(next)
+        and now < next.arrives
+        and every tour in tours { tour.arrives <= now or next.arrives <= tour.arrives }
+    }
+  }
+
+  present = tours.filter(tour => tour.is_present(now))
+  if not present.is_empty() { return present }
+  next = tours.filter(tour => now < tour.arrives).min_by(tour => tour.arrives) else return []
+  [next]
+}
+
 pub fn describe_wish(wish: Wish) -> Text {
   match wish {
     :tall(geyser, meters) => "{geyser.title} at {meters} m"
@@ -33,14 +55,22 @@ pub fn describe_wish(wish: Wish) -> Text {
 pub fn describe_visit(plan: Plan, tour: Tour, film: [Frame]) -> Text {
   if tour.verdict(film) is :granted(tick) { return "Granted at {plan.clock(tick)}" }
   match standing_of(tour, film) {
-    :expected => "Due in {countdown(tour.arrives - film.size)}"
-    :watching =>
-      "Here for {countdown(tour.leaves - film.size)}. {so_far(tour.wish, tour.seen(film))}"
+    :expected => describe_countdown(tour, film.size)
+    :watching => "{describe_countdown(tour, film.size)}. {so_far(tour.wish, tour.seen(film))}"
     else => if tour.verdict(film) == :glimpsed {
       "Left without their wish"
     } else {
       "Left, and saw nothing"
     }
+  }
+}
+
+// The countdown to a party's arrival, or once it's here, to its departure.
+pub fn describe_countdown(tour: Tour, now: Int) -> Text {
+  if now < tour.arrives {
+    "Due in {countdown(tour.arrives - now)}"
+  } else {
+    "Here for {countdown(tour.leaves - now)}"
   }
 }
 

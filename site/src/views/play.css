@@ -75,14 +75,13 @@ aside {
   .vents > :global(*) { pointer-events: auto; }
 }
 
-/* On a narrow screen the page scrolls, with the chart straight under the picture. */
+/* On a narrow screen the stage fills the window, and the chart and the lists are below it. */
 @media (max-width: 860px) {
-  .play { display: block; height: auto; }
+  .play { grid-template-columns: minmax(0, 1fr); }
   .play > header { flex-wrap: wrap; gap: 0.25rem; }
   h1 { font-size: 1.15rem; }
   h1 small { display: none; }
-  main { display: flex; flex-direction: column; }
-  .stage { display: contents; }
-  .picture { height: clamp(15rem, 100dvh - 17rem, 108vw); }
-  .vents, aside { order: 1; }
+  main { display: block; }
+  .stage { grid-template-rows: auto minmax(12rem, 1fr) auto auto; min-height: 100%; }
+  aside { padding-top: 0.75rem; }
 }

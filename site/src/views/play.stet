@@ -5,7 +5,7 @@ import ./ledger { Ledger }
 import ./radio { Radio }
 import ./scene { Scene }
 import ./timeline { Timeline }
-import ./tours { Tours }
+import ./tours { Tours, ToursAtHand }
 import ./vents { Vent }
 
 pub view Play() {
@@ -20,6 +20,7 @@ pub view Play() {
       <div class="stage">
         <Radio/>
         <div class="picture"><Scene/></div>
+        <ToursAtHand/>
         <div class="vents"><Vent geyser={:heron}/><Vent geyser={:wren}/></div>
       </div>
       <Timeline/>

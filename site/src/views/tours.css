@@ -72,6 +72,36 @@ ol {
 .missed { background: transparent; }
 .missed .wish { text-decoration: line-through; }
 
+/* Two parties go side by side, so that the height is the same however many there are. */
+.at-hand {
+  display: none;
+  grid-auto-columns: minmax(0, 1fr);
+  grid-auto-flow: column;
+  gap: 0.5rem;
+  min-height: 4.25rem;
+  padding: 0.5rem 0.5rem 0;
+  font-size: 0.8rem;
+}
+
+.at-hand .tour {
+  gap: 0.4rem;
+  padding: 0.2rem 0.4rem;
+}
+
+.at-hand .sign {
+  width: 1.5rem;
+  height: 1.5rem;
+}
+
+.nobody {
+  place-self: center;
+  color: var(--faint);
+}
+
+@media (max-width: 860px) {
+  .at-hand { display: grid; }
+}
+
 @media (prefers-reduced-motion: no-preference) {
   .granted .sign { animation: pop 0.6s; }
 }

@@ -1,7 +1,7 @@
 // The day's bookings, and how each visit is going.
 import icons { Icon }
 import ../game
-import ../rules/progress { describe_visit, describe_wish, standing_of }
+import ../rules/progress { at_hand, describe_countdown, describe_visit, describe_wish, standing_of }
 import ../rules/tour { Tour }
 
 pub view Tours() {
@@ -11,20 +11,38 @@ pub view Tours() {
       <span class="score" role="status">"{game.granted} of {game.plan.tours.size} granted"</span>
     </header>
     <ol>
-      for tour in game.plan.tours key tour.arrives { <Booking tour={tour}/> }
+      for tour in game.plan.tours key tour.arrives {
+        <Booking
+          tour={tour}
+          party="{tour.name}, {game.plan.clock(tour.arrives)}"
+          visit={describe_visit(game.plan, tour, game.day.film)}
+        />
+      }
     </ol>
   </section>
 }
 
-view Booking(tour: Tour) {
+// A narrow screen has the whole list further down, so it shows these beside the scene.
+pub view ToursAtHand() {
+  live tours = at_hand(game.plan.tours, game.day.now())
+
+  <ol class="at-hand" aria-label="Here now, or due next">
+    for tour in @tours key tour.arrives {
+      <Booking tour={tour} party={tour.name} visit={describe_countdown(tour, game.day.now())}/>
+    }
+    if @tours.is_empty() { <li class="nobody">"No more parties today"</li> }
+  </ol>
+}
+
+view Booking(tour: Tour, party: Str, visit: Str) {
   live standing = standing_of(tour, game.day.film)
 
   <li class="tour {@standing.name}">
     <span class="sign"><Sign tour={tour} is_granted={@standing == :granted}/></span>
     <div>
       <b class="wish">{describe_wish(tour.wish)}</b>
-      <span class="party">"{tour.name}, {game.plan.clock(tour.arrives)}"</span>
-      <span class="visit">{describe_visit(game.plan, tour, game.day.film)}</span>
+      <span class="party">{party}</span>
+      <span class="visit">{visit}</span>
     </div>
   </li>
 }

@@ -14,7 +14,9 @@ test "any day can be chosen, and keys do nothing until one is" {
   tab.press("a")
   tab.click(css(".sunday"))
   wait(2s)
-  expect clock(tab) == "4:00 pm" and tab.count(css(".tour")) == 6 and tab.is_visible("Hold Heron")
+  expect clock(tab) == "4:00 pm"
+    and tab.count(css("aside .tour")) == 6
+    and tab.is_visible("Hold Heron")
   expect tab.has_text(css(".radio"), "The park stays open until midnight")
 }
 
@@ -74,6 +76,6 @@ test "open season deals a new day each time, and keeps no record" {
   finish_day(tab)
   expect tab.is_visible("Open season: 0 of {parties.size} wishes granted")
   tab.click("A new day")
-  expect tab.count(css(".party")) >= 4 and tab.texts(css(".party")) != parties
+  expect tab.count(css("aside .party")) >= 4 and tab.texts(css(".party")) != parties
   expect tab.stored(:local, "records") is none
 }
