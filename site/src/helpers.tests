@@ -42,6 +42,17 @@ pub fn finish_day(tab: BrowserTab) {
   wait(41s)
 }
 
+// The evening of a Monday on which Wren was held until 10:12 am, and nothing else was done.
+pub fn open_monday_evening() -> BrowserTab {
+  tab = open_monday()
+  tab.click("Hold Wren")
+  tab.click("Open the park")
+  wait_until(tab, "10:12 am")
+  tab.click("Release Wren")
+  finish_day(tab)
+  tab
+}
+
 // A mark is a row of warm dots, 8 units apart. The vents are 34 units up, and a meter is 7.4.
 pub fn has_mark(tab: BrowserTab, x: F64, meters: Int) -> Bool {
   List

@@ -1,5 +1,5 @@
 import test_tabs { BrowserTab, css, wait }
-import ../helpers { clock, finish_day, open_monday, wait_until }
+import ../helpers { clock, finish_day, open_monday, open_monday_evening, wait_until }
 
 with test_tabs
 
@@ -44,4 +44,23 @@ test "an eruption that's cut off short of three minutes isn't said to have laste
   tab.click("Hold Wren")
   finish_day(tab)
   expect column(tab, 2)[0] == "9:38 am" and column(tab, 4)[0] == "2 min"
+}
+
+test "the table of eruptions has a heading, and room beside its words" {
+  set_time_limit(120s)
+  tab = open_monday_evening()
+  expect tab.texts(css(".eruptions tbody tr")) == [
+    "Heron 9:55 am 31 m 17 min The Okafor family",
+    "Wren 10:12 am 32 m 26 min The Okafor family",
+    "Heron 10:58 am 31 m 17 min Nobody",
+    "Wren 11:39 am 20 m 13 min Pine Creek School",
+    "Wren 12:28 pm 20 m 13 min Pine Creek School",
+    "Heron 12:32 pm 31 m 17 min Pine Creek School",
+    "Wren 1:27 pm 20 m 13 min The Sketching Club",
+    "Heron 2:05 pm 31 m 17 min The Sketching Club",
+    "Wren 2:24 pm 20 m 14 min The Sketching Club",
+  ]
+  expect tab.texts(css(".panel h2")) == ["Today's eruptions"]
+  edge = tab.bounding_boxes(css(".eruptions th"))[0].x
+  expect tab.bounding_box(css(".eruptions th span", text: "Geyser")).x >= edge + 8.0
 }
