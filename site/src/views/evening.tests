@@ -64,3 +64,17 @@ test "the table of eruptions has a heading, and room beside its words" {
   edge = tab.bounding_boxes(css(".eruptions th"))[0].x
   expect tab.bounding_box(css(".eruptions th span", text: "Geyser")).x >= edge + 8.0
 }
+
+test "in any window, each of the evening's papers has a heading, and the table fits its panel" {
+  set_time_limit(120s)
+  tab = open_monday_evening()
+  for width in [1280, 1000, 940, 700, 390, 360] {
+    tab.resize(width, 800)
+    expect tab.texts(css(":is(.papers, .column) > :not(.column, :has(h2, h3))")) == []
+    expect not tab.overflows_horizontally(css(".eruptions"))
+    panel = tab.bounding_box(css(".panel"))
+    for box in tab.bounding_boxes(css(".panel :is(h2, td)")) {
+      expect panel.x + 8.0 <= box.x <= panel.x + panel.width - box.width - 8.0
+    }
+  }
+}
