@@ -18,8 +18,9 @@
   --wren: #ffa987;
 }
 
-/* The look's grays lean toward the orange, so these bring its parts back to the color of the rock. */
-.dark {
+/* The look's grays lean toward the orange, so these bring its parts back to the color of the rock.
+   The table takes its background from the root. */
+:root, .dark {
   --foreground: var(--cream);
   --background: var(--panel);
   --card: var(--panel);

@@ -22,16 +22,17 @@ fn row_of(eruption: Eruption) -> Row {
 
 pub view Eruptions() {
   live columns = [
-    data_table.column("geyser", "Geyser", width: 80),
-    data_table.column("began", "Began", width: 100),
+    data_table.column("geyser", "Geyser", width: 90),
+    data_table.column("began", "Began", width: 90),
     data_table.column("meters", "Height", width: 92, numeric: true),
     data_table.column("ticks", "Lasted", width: 92, numeric: true),
-    data_table.column("seen_by", "Seen by", width: 170),
+    data_table.column("seen_by", "Seen by", width: 116),
   ]
   live rows = eruptions(game.day.film).map(eruption => row_of(eruption))
   live table = data_table.table(@rows, row => "{row.geyser} {row.began}", @columns)
 
   <div class="panel">
+    <h2>"Today's eruptions"</h2>
     <data_table.Table
       table={@table}
       label="Eruptions"

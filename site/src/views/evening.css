@@ -31,7 +31,7 @@ hgroup p {
 
 .papers {
   display: grid;
-  grid-template-columns: repeat(auto-fit, minmax(min(100%, 27rem), 1fr));
+  grid-template-columns: repeat(auto-fit, minmax(min(100%, 32rem), 1fr));
   align-items: start;
   gap: 2rem;
 }

@@ -68,7 +68,7 @@ test "the table of eruptions has a heading, and room beside its words" {
 test "in any window, each of the evening's papers has a heading, and the table fits its panel" {
   set_time_limit(120s)
   tab = open_monday_evening()
-  for width in [1280, 1000, 940, 700, 390, 360] {
+  for width in [1280, 1100, 1000, 940, 780, 700, 390, 360] {
     tab.resize(width, 800)
     expect tab.texts(css(":is(.papers, .column) > :not(.column, :has(h2, h3))")) == []
     expect not tab.overflows_horizontally(css(".eruptions"))
