@@ -78,3 +78,12 @@ test "in any window, each of the evening's papers has a heading, and the table f
     }
   }
 }
+
+// A test can't see where a line of plain text ends, but it can see that an element is on one line.
+test "no line of the log begins with am or pm" {
+  set_time_limit(120s)
+  tab = open_monday_evening()
+  expect tab.texts(css(".log time + span *")).filter(words => words.ends_with("m."))
+    == ["26 m.", "10:12 am.", "32 m.", "12:35 pm.", "2:27 pm."]
+  expect tab.bounding_boxes(css(".log time + span *")).all(box => box.height < 25.0)
+}
