@@ -84,3 +84,40 @@ test "while a day is played, no tooltip lies over a button" {
     expect not tab.bounding_boxes(css("button")).any(button => button.overlaps(tip))
   }
 }
+
+// The spaces that come straight after a digit, as in "10:12 am" and "26 m".
+fn spaces_after_digits(texts: [Text]) -> Int {
+  texts.sum(text => text.split(' ').list().reversed()[1..].count(word => ends_in_digit(word)))
+}
+
+fn ends_in_digit(word: Str) -> Bool { word.bytes.last() is some(last) and last.is_digit() }
+
+// Each such space has to be inside a figure, and each figure on one line, however narrow the
+// window.
+fn expect_whole_figures(tab: BrowserTab, places: [Str]) {
+  for place in places {
+    spaces = spaces_after_digits(tab.texts(css(place)))
+    expect spaces > 0 and spaces_after_digits(tab.texts(css("{place} .figure"))) == spaces
+  }
+
+  for width in [320, 350, 380, 410, 440, 900, 1100, 1280] {
+    tab.resize(width, 800)
+    expect tab.bounding_boxes(css(".figure")).all(box => box.height < 25.0)
+  }
+}
+
+test "wherever words can wrap, a time or a figure stays on one line with its unit" {
+  set_time_limit(120s)
+  tab = open_monday()
+  tab.click("Hold Wren")
+  tab.click("Open the park")
+  wait_until(tab, "9:10 am")
+  tab.click("How to play")
+  expect_whole_figures(tab, [".radio", ".wish", ".party", ".visit", ".help p"])
+  tab.click("Close")
+  tab.click("Resume")
+  finish_day(tab)
+  expect_whole_figures(tab, [
+    ".log time", ".log time + span", ".message", ".sender small", ".eruptions td",
+  ])
+}
