@@ -20,7 +20,7 @@
 
 /* The look's grays lean toward the orange, so these bring its parts back to the color of the rock.
    The table takes its background from the root. */
-:root, .dark {
+:root:has(.dark), .dark {
   --foreground: var(--cream);
   --background: var(--panel);
   --card: var(--panel);
