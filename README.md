@@ -31,6 +31,7 @@ The spec left these open, and this is what was decided.
 - Holding a geyser that's erupting cuts it short.
 - No plume goes higher than 53 m, which is all that the scene has room for.
 - A countdown is rounded up to the minute, and how long something lasted is rounded down.
+- A line never breaks inside a time, or between a figure and its unit.
 - A tall plume has to come from the geyser that's named. Both together has to last three minutes. One
   and then the other is three minutes of each alone, with no overlap in between.
 - An eruption that's under way when a party arrives counts from that moment on.

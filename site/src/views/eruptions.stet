@@ -5,6 +5,7 @@ import ../game
 import ../rules/eruption { Eruption, eruptions }
 import ../rules/log { witnesses }
 import ../rules/progress { span }
+import ./prose { Prose }
 
 pub data Row { began: Int, geyser: Text, meters: Int, ticks: Int, seen_by: Text }
 
@@ -41,9 +42,9 @@ pub view Eruptions() {
     >
       view cell(row, field) {
         match field {
-          "began" => "{game.plan.clock(row.began)}"
-          "meters" => "{row.meters} m"
-          "ticks" => "{span(row.ticks)}"
+          "began" => <Prose words={game.plan.clock(row.began)}/>
+          "meters" => <Prose words="{row.meters} m"/>
+          "ticks" => <Prose words={span(row.ticks)}/>
           "seen_by" if row.seen_by.is_empty() => <span class="muted">"Nobody"</span>
           else => "{@table.cell_text(row, field)}"
         }

@@ -5,6 +5,7 @@ import ../rules/log { write_log }
 import ./eruptions { Eruptions }
 import ./ledger { Ledger }
 import ./postcards { Postcards }
+import ./prose { Prose }
 import ./stars { Stars }
 import ./timeline { Timeline }
 
@@ -58,7 +59,10 @@ view Log() {
     <h2>"Ranger's log" <small>"Kettle Basin, {game.plan.title}"</small></h2>
     <ol>
       for i, entry in write_log(game.plan, game.day) key i {
-        <li><time>{game.plan.clock(entry.tick)}</time><span>{entry.words}</span></li>
+        <li>
+          <time><Prose words={game.plan.clock(entry.tick)}/></time>
+          <span><Prose words={entry.words}/></span>
+        </li>
       }
     </ol>
   </section>

@@ -1,5 +1,6 @@
 // How to play.
 import widgets/dialog
+import ./prose { Prose }
 
 pub view Help(on.close, children: view()) {
   <dialog.Dialog class="help" aria-label="How to play" on.close={on.close()}>
@@ -35,7 +36,7 @@ pub view Help(on.close, children: view()) {
     </ul>
     <p>
       "A party counts only what it's there to see. The dotted shapes on the chart are the ranger's "
-      "guess at the next 90 minutes, or up to closing, if your hand stays where it is."
+      <Prose words="guess at the next 90 minutes, or up to closing, if your hand stays where it is."/>
     </p>
     children()
     <footer><button class="primary" on.click={on.close()}>"Close"</button></footer>

@@ -7,6 +7,7 @@ import ../game
 import ../rules/postcard { message, photographs }
 import ../rules/progress { describe_wish }
 import ../rules/tour { Tour }
+import ./prose { Prose }
 
 pub view Postcards() {
   <ul class="postcards" aria-label="Postcards">
@@ -28,13 +29,13 @@ view Postcard(index: Int, tour: Tour) {
       on.mount={paint(element, tour)}
     ></canvas>
     <div class="back">
-      <p class="message">{message(tour, game.day.film, @voice)}</p>
+      <p class="message"><Prose words={message(tour, game.day.film, @voice)}/></p>
       <span class="stamp" class.granted={@is_granted}>
         <Icon name={if @is_granted { icons.star } else { icons.cloud }}/>
         if @is_granted { "Granted" } else { "Missed" }
       </span>
       <p class="sender">
-        <b>{tour.name}</b><small>"Wished for: {describe_wish(tour.wish)}"</small>
+        <b>{tour.name}</b><small><Prose words="Wished for: {describe_wish(tour.wish)}"/></small>
       </p>
       <button
         class="ghost icon"

@@ -3,6 +3,7 @@
 import icons { Icon }
 import ../game
 import ../rules/advice { Step, next_step }
+import ./prose { Prose }
 
 pub view Radio() {
   live step = if game.plan.is_coached { some(next_step(game.plan.tours, game.day)) } else { none }
@@ -12,7 +13,7 @@ pub view Radio() {
     if game.plan.is_coached and game.day.now() == 0 { <p class="outlook">{game.plan.outlook}</p> }
     <p class="radio" class.urgent={@is_urgent} role="status">
       <Icon name={icons.radio}/>
-      <span>{words(@step)}</span>
+      <span><Prose words={words(@step)}/></span>
     </p>
   </div>
 }

@@ -3,6 +3,7 @@ import icons { Icon }
 import ../game
 import ../rules/progress { at_hand, describe_countdown, describe_visit, describe_wish, standing_of }
 import ../rules/tour { Tour }
+import ./prose { Prose }
 
 pub view Tours() {
   <section aria-label="Tours">
@@ -40,9 +41,9 @@ view Booking(tour: Tour, party: Str, visit: Str) {
   <li class="tour {@standing.name}">
     <span class="sign"><Sign tour={tour} is_granted={@standing == :granted}/></span>
     <div>
-      <b class="wish">{describe_wish(tour.wish)}</b>
-      <span class="party">{party}</span>
-      <span class="visit">{visit}</span>
+      <b class="wish"><Prose words={describe_wish(tour.wish)}/></b>
+      <span class="party"><Prose words={party}/></span>
+      <span class="visit"><Prose words={visit}/></span>
     </div>
   </li>
 }
