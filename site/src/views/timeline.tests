@@ -87,3 +87,21 @@ test "a phone letters every second hour, from the day's own opening"
   tab.resize(360, 700)
   expect hours(tab, 480) == [("4 pm", 0.0), ("6 pm", 120.0), ("8 pm", 240.0), ("10 pm", 360.0)]
 }
+
+// The pixels between the end of a geyser's name, which is centered on a row, and the plot's line.
+fn room_after_name(tab: BrowserTab, row: F64) -> Int {
+  var plot = 0
+  while tab.color_at(css("#timeline"), F64(plot), 58.0) == blank { plot += 1 }
+  var end = plot
+  while [-2.0, 0.0, 2.0].all(y => tab.color_at(css("#timeline"), F64(end - 1), row + y) == blank) {
+    end -= 1
+  }
+
+  plot - end
+}
+
+test "Heron's name stands clear of the plot" {
+  tab = open_monday()
+  wait(1s)
+  expect room_after_name(tab, 46.0) >= 10
+}
