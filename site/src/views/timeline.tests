@@ -105,3 +105,18 @@ test "Heron's name stands clear of the plot" {
   wait(1s)
   expect room_after_name(tab, 46.0) >= 10
 }
+
+test "each name stands clear of the plot in any window, even with a hold charted beside it" {
+  set_time_limit(120s)
+  tab = open_monday()
+  (key, row) = each(("a", 46.0), ("d", 70.0))
+  tab.press(key)
+  tab.click("Open the park")
+  wait_until(tab, "9:20 am")
+  tab.click("Pause")
+  for width in [1280, 900, 360] {
+    tab.resize(width, 800)
+    wait(1s)
+    expect room_after_name(tab, row) >= 10
+  }
+}
