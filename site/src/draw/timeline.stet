@@ -9,7 +9,7 @@ import ./color { Color, cream, ink, rgb }
 import ./pen { Pen, through }
 import ./wishes { color_of, draw_sign, draw_star, gold }
 
-const left = 62.0
+const left = 60.0
 const right_margin = 18.0
 const middle = 58.0
 const bottom = 88.0

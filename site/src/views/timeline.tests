@@ -7,10 +7,10 @@ import ../rules/week { Weekday }
 
 with test_tabs
 
-// Monday's 360 minutes run between margins of 62 and 18 pixels, and the line is 58 from the top.
+// Monday's 360 minutes run between margins of 60 and 18 pixels, and the line is 58 from the top.
 fn color(tab: BrowserTab, minute: Int, above_line: F64) -> TestColor {
   width = tab.bounding_box(css("#timeline")).width
-  tab.color_at(css("#timeline"), 62.0 + (width - 80.0) * F64(minute) / 360.0, 58.0 - above_line)
+  tab.color_at(css("#timeline"), 60.0 + (width - 78.0) * F64(minute) / 360.0, 58.0 - above_line)
 }
 
 const heron = TestColor { r: 0x7f, g: 0xd4, b: 0xf0, a: 255 }
@@ -66,7 +66,7 @@ fn hours(tab: BrowserTab, minutes_open: Int) -> List<(Text, F64)> {
   labels = read_labels().filter(label => label.2 == 97)
   width = tab.bounding_box(css("#timeline")).width
   labels.map(((words, x, _)) => {
-    (copy words, (F64(x - 62) / (width - 80.0) * F64(minutes_open) / 5.0).round() * 5.0)
+    (copy words, (F64(x - 60) / (width - 78.0) * F64(minutes_open) / 5.0).round() * 5.0)
   })
 }
 
