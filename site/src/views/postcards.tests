@@ -1,6 +1,6 @@
 import test_tabs { BrowserTab, css, wait }
 import ../draw/lettering { Lettering }
-import ../helpers { HeardLettering, finish_day, open_monday, wait_until }
+import ../helpers { HeardLettering, finish_day, open_monday, open_monday_evening, wait_until }
 
 with test_tabs
 
@@ -89,4 +89,44 @@ test "a postcard shows steam over an open vent, and none over one that was held"
   finish_day(tab)
   expect tab.has_text(css(".log"), "Not a wisp from Heron for 2 h 15 min.")
   expect [1, 2].map(card => has_wisp_over_heron(tab, card)) == [true, false]
+}
+
+// A photograph on a card of 900 by 640. The ground at the scene's `middle` is at `across`, 562
+// down.
+data Photograph { card: Int, across: F64, middle: F64, scale: F64 }
+
+// Whether a bus's window shows in a part of the scene, which is 40 units high from `top`.
+fn has_bus(tab: BrowserTab, photograph: Photograph, from: Int, to: Int, top: Int) -> Bool {
+  target = css("#postcard-{photograph.card}")
+  box = tab.bounding_box(target)
+  for y in top..top + 40 by 4 {
+    for x in from..to by 5 {
+      across = photograph.across + (F64(x) - photograph.middle) * photograph.scale
+      down = 562.0 + F64(y) * photograph.scale
+      color = tab.color_at(target, box.width * across / 900.0, box.height * down / 640.0)
+      if (color.r, color.g, color.b) == (0xcf, 0xe9, 0xef) { return true }
+    }
+  }
+
+  false
+}
+
+test "on a postcard, a party's bus is in the picture, and not on its heads" {
+  set_time_limit(4m)
+  tab = open_monday_evening()
+  family = Photograph { card: 0, across: 450.0, middle: 77.5, scale: 1.44 }
+  school = Photograph { card: 1, across: 450.0, middle: 0.0, scale: 1.44 }
+  club_first = Photograph { card: 2, across: 230.5, middle: -77.5, scale: 1.03 }
+  club_second = Photograph { card: 2, across: 669.5, middle: 77.5, scale: 1.03 }
+  for (photograph, party_x) in [
+    (family, -60),
+    (school, 60),
+    (club_first, -60),
+    (club_second, -60),
+  ] {
+    expect not has_bus(tab, photograph, party_x - 55, party_x + 55, -100)
+  }
+
+  expect has_bus(tab, family, -190, 0, -110) and has_bus(tab, school, 0, 190, -110)
+  expect has_bus(tab, club_first, -190, 0, -110)
 }
