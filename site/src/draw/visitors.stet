@@ -15,6 +15,19 @@ const skins = [0xf3cfae, 0xd9a273, 0xa86c45, 0x6b432d]
 const drive = 40.0
 const stroll = 8.0
 
+// A visitor is this high with a hat on, and the tallest is a fifth higher.
+const person_height = 37.5
+const tallest_scale = 1.2
+const back_row = 8.0
+const highest_hop = 6.0
+
+// How far a bus's wheels come down over the road.
+const wheel_drop = 2.0
+
+// There's open ground between any bus, parked or passing, and the highest that any head can be.
+expect road_y + wheel_drop + 8.0
+  <= boardwalk_y - back_row - highest_hop - person_height * tallest_scale
+
 // Parties take the two halves of the boardwalk in turn, since two may be here at once.
 pub fn party_x(index: Int) -> F64 {
   if index % 2 == 0 { -60.0 } else { 60.0 }
@@ -40,7 +53,7 @@ pub fn draw_bus(pen: Pen, shot: Shot, light: Light, index: Int, tour: Tour) {
       )
     }
 
-    for x in [-22.0, 25.0] { pen.disc(x, -3.0, 5.0, ink) }
+    for x in [-22.0, 25.0] { pen.disc(x, wheel_drop - 5.0, 5.0, ink) }
   })
 }
 
@@ -60,13 +73,23 @@ pub fn draw_party(pen: Pen, shot: Shot, light: Light, index: Int, tour: Tour) {
       who = tour.name.size * 31 + i
       x = party_x(index) * between(0.3, 1.0, spread)
         + (F64(i) - F64(tour.people - 1) / 2.0) * 10.5 * spread
-      hop = if is_cheering { 6.0 * (shot.seconds * 7.0 + F64(who)).sin().abs() } else { 0.0 }
-      pen.at(x, boardwalk_y - F64(row) * 8.0 - hop, () => {
-        draw_person(pen, light, who, is_cheering)
-        if is_playing and scatter(who, shot.frame_number() / 2) > 0.95 {
-          pen.glow(0.0, -28.0, 16.0, white)
-        }
-      }, scale: 0.85 + 0.35 * scatter(who, 41))
+      hop = if is_cheering {
+        highest_hop * (shot.seconds * 7.0 + F64(who)).sin().abs()
+      } else {
+        0.0
+      }
+
+      pen.at(
+        x,
+        boardwalk_y - F64(row) * back_row - hop,
+        () => {
+          draw_person(pen, light, who, is_cheering)
+          if is_playing and scatter(who, shot.frame_number() / 2) > 0.95 {
+            pen.glow(0.0, -28.0, 16.0, white)
+          }
+        },
+        scale: between(0.85, tallest_scale, scatter(who, 41)),
+      )
     }
   }
 }
