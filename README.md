@@ -29,6 +29,7 @@ The spec left these open, and this is what was decided.
 - If two presses are down at once, the later has the hand, and only its own end lets go. A second
   press on the same vent doesn't begin a new tap.
 - Holding a geyser that's erupting cuts it short.
+- A bus parks beside the boardwalk, and its road runs well clear of the visitors' heads.
 - No plume goes higher than 53 m, which is all that the scene has room for.
 - A countdown is rounded up to the minute, and how long something lasted is rounded down.
 - A line never breaks inside a time, or between a figure and its unit.

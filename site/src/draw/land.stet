@@ -6,7 +6,7 @@ import ./light { Light }
 import ./pen { Pen, below, scatter, through }
 import ./stage { Bounds, boardwalk_y, road_y, vent_x, vent_y }
 
-const horizon = -76.0
+const horizon = road_y - 12.0
 
 pub fn draw_mountains(pen: Pen, bounds: Bounds, light: Light) {
   far = below(bounds.left, bounds.right, horizon, x => ridge(x, -165.0, 55.0), step: 55.0)
@@ -32,7 +32,8 @@ fn ridge(x: F64, height: F64, roughness: F64) -> F64 {
 }
 
 pub fn draw_forest(pen: Pen, bounds: Bounds, light: Light) {
-  hills = below(bounds.left, bounds.right, horizon + 2.0, x => -98.0 + 12.0 * (x / 140.0).cos())
+  hills =
+    below(bounds.left, bounds.right, horizon + 2.0, x => horizon - 22.0 + 12.0 * (x / 140.0).cos())
   pen.fill(hills, light.on(rgb(0x4d7f78)))
   pen.fill(pines(bounds, 17.0, horizon - 8.0, 30.0), light.on(rgb(0x3a6b68)))
   pen.fill(pines(bounds, 29.0, horizon + 3.0, 42.0), light.on(rgb(0x24504f)))

@@ -3,7 +3,7 @@ import ../rules/geyser { Geyser }
 import ./pen { Pen }
 
 pub const sky_top = -440.0
-pub const road_y = -62.0
+pub const road_y = -85.0
 pub const vent_y = -34.0
 pub const boardwalk_y = -16.0
 pub const rock_bottom = 320.0

@@ -33,12 +33,15 @@ pub fn party_x(index: Int) -> F64 {
   if index % 2 == 0 { -60.0 } else { 60.0 }
 }
 
+// A bus parks past the end of its party's half, so that it isn't over their heads.
+fn parking_x(index: Int) -> F64 { party_x(index).sign() * 155.0 }
+
 pub fn draw_bus(pen: Pen, shot: Shot, light: Light, index: Int, tour: Tour) {
   coming = 1.0 - progress(F64(tour.arrives) - drive, F64(tour.arrives), shot.tick)
   going = progress(F64(tour.leaves), F64(tour.leaves) + drive, shot.tick)
   if coming >= 1.0 or going >= 1.0 { return }
   paint = light.on(rgb(if index % 2 == 0 { 0xf2b134 } else { 0xd9483b }))
-  pen.at(party_x(index) + 1100.0 * (going * going - coming * coming), road_y, () => {
+  pen.at(parking_x(index) + 1100.0 * (going * going - coming * coming), road_y, () => {
     pen.glow(48.0, -8.0, 26.0, rgb(0xffe9a8).fade(0.7 * light.darkness))
     pen.fill(Path2D("M-36-4 v-18 q0-5 6-5 h48 q5 0 6 5 l2 7 h8 q3 0 3 4 v7z"), paint)
     pen.box(-36.0, -12.0, 62.0, 2.0, ink.fade(0.5))
@@ -54,7 +57,7 @@ pub fn draw_bus(pen: Pen, shot: Shot, light: Light, index: Int, tour: Tour) {
     }
 
     for x in [-22.0, 25.0] { pen.disc(x, wheel_drop - 5.0, 5.0, ink) }
-  })
+  }, scale: 0.75)
 }
 
 pub fn draw_party(pen: Pen, shot: Shot, light: Light, index: Int, tour: Tour) {

@@ -26,7 +26,9 @@ pub fn standing_of(tour: Tour, film: [Frame]) -> Standing {
 pub fn at_hand(tours: [Tour], now: Int) -> List<Tour> {
   spec is_anyone_here = any tour in tours { tour.is_present(now) }
   claim if is_anyone_here {
-    every tour: Tour { result.has(tour) == (tours.has(tour) and tour.is_present(now)) }
+    every tour: Tour {
+      result.has(tour) == (tours.has(tour) and tour.is_present(now))
+    }
   }
 
   claim result.is_empty() == every tour in tours { tour.leaves <= now }
