@@ -88,6 +88,8 @@ overflows, and a day's totals stay in the tens of thousands.
   comes to once the rock and the spring have had their turn is only tested.
 - **The height that's shown for a held geyser** is the tallest that it stands in the twelve ticks
   after you let go, or until closing. That it goes no higher after those is only tested.
+- **The forecast covers the next 90 minutes, or up to closing.** It's what the basin would do in the
+  day's average weather, if your hand stayed where it is. Drawing it is only tested.
 - **Visitors credit only what they're there for.** Change anything before a party arrives or after it
   leaves, and its verdict, its message and the moments that it photographs are the same. A wish is
   granted exactly when what the party saw meets it, at the first such moment, and stays granted. An

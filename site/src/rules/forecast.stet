@@ -12,15 +12,26 @@ const rise = 12
 // The ranger's guess at the frames that would follow the film if the hand stayed where it is. It
 // uses the day's average weather, so it drifts from the truth the further ahead it looks.
 pub fn forecast(day: Day, held: Geyser?) -> List<Frame> {
-  claim day.now() + result.size <= day.length
+  // It covers the next 90 minutes, or up to closing.
+  claim result.size == min(90 * ticks_per_minute, day.length - day.now())
+  claim every i in 0..result.size { result[i] == plumes(on_average(day, held, i + 1)) }
 
   var basin = day.basin, frames: List<Frame> = []
-  for _ in 0..min(horizon, day.length - day.now()) {
+  for ticks in 0..min(horizon, day.length - day.now()) {
+    invariant frames.size == ticks and basin == on_average(day, held, ticks)
+    invariant every i in 0..ticks { frames[i] == plumes(on_average(day, held, i + 1)) }
+
     basin.step(day.weather.average(), held)
     frames.push(plumes(basin))
   }
 
   frames
+}
+
+// The basin after some more ticks of average weather, with the same vent held.
+spec fn on_average(day: Day, held: Geyser?, ticks: Int) -> Basin {
+  if ticks <= 0 { return day.basin }
+  on_average(day, held, ticks - 1).after(day.weather.average(), held)
 }
 
 // This is a promise and not a guess, so it uses the real weather. It's none if the geyser isn't

@@ -103,3 +103,18 @@ test "a geyser that's held isn't forecast to erupt" {
   expect frames.size == 450
   expect frames.all(frame => frame.wren == 0) and frames.any(frame => frame.heron > 0)
 }
+
+test "the forecast covers the next 90 minutes, or up to closing" {
+  plan = Weekday.monday.plan()
+  day = play(plan, [], minutes: 200)
+  expect plan.clock(day.now()) == "12:20 pm"
+  frames = forecast(day, none)
+  expect frames.size == 90 * ticks_per_minute
+  heron = eruptions(frames).first_where(it => it.geyser == :heron) else panic("Heron is forecast")
+  expect 0 < heron.starts < 40 * ticks_per_minute
+
+  later = play(plan, [], minutes: 300)
+  expect plan.clock(later.now()) == "2:00 pm"
+    and forecast(later, none).size == 60 * ticks_per_minute
+  expect forecast(play(plan, []), none).is_empty()
+}

@@ -47,6 +47,16 @@ test "the forecast follows the hand, even before the park opens" {
   expect color(tab, 52, -5.0) == blank
 }
 
+test "the forecast is still charted in the afternoon" {
+  set_time_limit(120s)
+  tab = open_monday()
+  tab.click("Open the park")
+  wait_until(tab, "12:20 pm")
+
+  // No visit is shaded between 12:40 and 1:40, so only Heron's forecast can tint that.
+  expect color(tab, 232, 6.0).g > 50 and color(tab, 270, 6.0) == blank
+}
+
 test "a straining geyser says how high it would go, and then goes that high" {
   tab = open_monday()
   tab.click("Hold Wren")
