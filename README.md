@@ -51,7 +51,8 @@ The spec left these open, and this is what was decided.
   of each party that's present, or else of the next one due, show without scrolling. The chart, the
   whole list of tours and the ledger are below them.
 - The dotted forecast covers the next 90 minutes, or up to closing.
-- Mute means silence: no rumble, hiss, horn or chime.
+- Mute means silence: no rumble, hiss, horn or chime. A chime that has already begun dies away, which
+  takes a second and a half at most.
 - Each weekday always has the same weather, so it can be learned.
 
 It has these limits.
@@ -127,10 +128,11 @@ These are only tested.
 - The lettering on the canvases: the caves' temperatures, the wished and promised heights, the chart's
   hours and each photograph's time. The tests hear the words on their way to the canvas, and look at
   the pixels of just one label.
+- The page asks for the rumble, the hiss, the horn and the chime, and for none of them while it's muted.
 
-No test hears the sound, or checks the scenery, which includes a postcard's greeting and the signs for
-the spring and the creek. Nor can one send a key that comes up under another name, as A does on a Mac
-once Option is down.
+No test hears what the browser then plays, or checks the scenery, which includes a postcard's greeting
+and the signs for the spring and the creek. Nor can one send a key that comes up under another name, as
+A does on a Mac once Option is down.
 
 ## The code
 
@@ -138,6 +140,7 @@ once Option is down.
 - `site/src/draw/` paints the canvases. The park is a function of the day's record, which is how a
   postcard can repaint any moment. Lettering goes through a port, so that a test can read it.
 - `site/src/game.stet` has the day that's being played, and `site/src/views/` has the screens.
+- `site/src/sound.stet` decides what's heard, and plays it through the port in `speakers.stet`.
 
 The page uses Stet's look, icons, dialog, shortcuts, tooltips and data_table. It leaves out these.
 

@@ -2,12 +2,14 @@ import widgets/dialog
 import widgets/tooltips { Tooltips }
 import ./draw/lettering { Lettering, PaintedLettering }
 import ./game
+import ./speakers { BrowserSpeakers, Speakers }
 import ./views/controls
 import ./views/evening { Evening }
 import ./views/play { Play }
 import ./views/week { Week }
 
 with Lettering = PaintedLettering {}
+with Speakers = BrowserSpeakers {}
 
 view Page() {
   <div
