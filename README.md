@@ -91,6 +91,8 @@ overflows, and a day's totals stay in the tens of thousands.
   after you let go, or until closing. That it goes no higher after those is only tested.
 - **The forecast covers the next 90 minutes, or up to closing.** It's what the basin would do in the
   day's average weather, if your hand stayed where it is. Drawing it is only tested.
+- **The parties that a phone shows beside the scene** are just those that are present, or else the next
+  one due. Their words, and that they fit the window, are only tested.
 - **Visitors credit only what they're there for.** Change anything before a party arrives or after it
   leaves, and its verdict, its message and the moments that it photographs are the same. A wish is
   granted exactly when what the party saw meets it, at the first such moment, and stays granted. An
@@ -110,7 +112,8 @@ These are only tested.
 - On each of the seven days, a hold from opening builds height up to a point, after which it falls at
   times. A hold makes the neighbor erupt more often, and mostly brings its next eruption sooner.
 - What the ranger and How to play say of the geysers is true of them. Each line of coaching is checked
-  whenever it's said in generated play, and the outlooks against their days.
+  whenever it's said in generated play, and the lessons and outlooks are tried on the seven days. How
+  to play is read back against a list of those lessons and of the rules above.
 - In average weather, the day's first eruption drains and cools the Kettle. Beside a twin basin with
   no eruption, the Kettle and the neighbor's chamber are cooler and no fuller at every tick, for either
   geyser. When the spring is low, a strong eruption draws the neighbor's water down.
@@ -124,15 +127,16 @@ These are only tested.
 - The words and figures of the log and the postcards, and that a turn is photographed at its tallest.
 - Everything on the page. The tests play it in Chromium by mouse, touch and keys, interrupt and
   overlap presses, open the tooltips, and read back the gauges, lists, ledger and table. They also
-  sample the pixels of the plumes, the visitors, the chart and the postcards.
+  sample the pixels of the plumes, the visitors, the buses, the chart and the postcards. They measure
+  what's in view on a phone all through the seven days, and that figures stay on one line.
 - The lettering on the canvases: the caves' temperatures, the wished and promised heights, the chart's
   hours and each photograph's time. The tests hear the words on their way to the canvas, and look at
-  the pixels of just one label.
+  the pixels of just one cave's label and the chart's two names.
 - The page asks for the rumble, the hiss, the horn and the chime, and for none of them while it's muted.
 
-No test hears what the browser then plays, or checks the scenery, which includes a postcard's greeting
-and the signs for the spring and the creek. Nor can one send a key that comes up under another name, as
-A does on a Mac once Option is down.
+No test hears what the browser then plays, sees the table's colors, or checks the scenery, which
+includes a postcard's greeting and the signs for the spring and the creek. Nor can one send a key that
+comes up under another name, as A does on a Mac once Option is down.
 
 ## The code
 
