@@ -19,8 +19,8 @@ It's written in Stet, whose pages are experimental, and it has been tried only i
 
 Press on a geyser, or its button, to hold it until you let go. A tap leaves your hand there until the
 next press. **A** and **D**, or the left and right arrows, do the same. **P** pauses, **F** is fast
-forward, **R** starts the day over, **M** mutes, and **?** explains the rest. The ranger talks you
-through Monday and Tuesday.
+forward, **B** goes back, **N** goes forward, **R** starts the day over, **M** mutes, and **?** explains
+the rest. The ranger talks you through Monday and Tuesday.
 
 The spec left these open, and this is what was decided.
 
@@ -47,9 +47,9 @@ The spec left these open, and this is what was decided.
   barrels, and two not at all.
 - Monday and Tuesday show their outlook above the coaching until the park opens. The other days show
   theirs all day.
-- On a phone of 390 by 750, the clock, Pause, the scene, both Hold buttons, and the wish and countdown
-  of each party that's present, or else of the next one due, show without scrolling. The chart, the
-  whole list of tours and the ledger are below them.
+- On a phone of 390 by 750, the clock, Pause, Go back, Go forward, the scene, both Hold buttons, and the
+  wish and countdown of each party that's present, or else of the next one due, show without
+  scrolling. The chart, the whole list of tours and the ledger are below them.
 - The dotted forecast covers the next 90 minutes, or up to closing.
 - Mute means silence: no rumble, hiss, horn or chime. A chime that has already begun dies away, which
   takes a second and a half at most.
@@ -57,12 +57,41 @@ The spec left these open, and this is what was decided.
 
 It has these limits.
 
-- Only each weekday's best result and the Mute button are saved, in the browser. A reload forgets an
-  unfinished day without asking, and leaving the evening forgets its log and any postcards that
-  weren't saved.
+- A day is kept as its holds and which day it was, and is played through again when it's opened. So a
+  later change to the basin, a weekday's plan or the way open season is dealt would change kept days.
 - A perfect day has little slack. Open season is rehearsed by a player who's never late, and the
   ranger's way, a second late, wins about half of its days outright. On Saturday, the one known
   solution wins about a third of the time if each move slips separately by up to two minutes.
+
+## Going back
+
+- **Go back** and **Go forward** move the clock 15 minutes, between opening and the furthest moment
+  played. Pressing or dragging on the chart goes to the nearest whole minute, within the same limits.
+  A finger that scrolls the page from the chart moves nothing.
+- Moving pauses the day, with no horn or chime, and everything is as it was at that moment. Your hand
+  is on the vent that was held just before it, as if you'd tapped it.
+- The later part of the day stays on the chart, faded, until you resume, which forgets it.
+- In the evening, a missed wish's postcard has **Try this visit again**, which goes to 60 minutes before
+  that party arrives, or to opening. The evening's chart can be pressed too. Either turns fast forward
+  off. Going forward to closing shows the evening again.
+- Going back costs no star, and a day counts only when it reaches closing.
+
+## Coming back
+
+- The browser keeps one unfinished day, with any faded part, and the first screen leads with
+  **Continue**. A paused day loses nothing, and a running one five park minutes at most. There's nothing
+  to keep of a day whose park has never opened.
+- Reaching closing or starting over clears it. Beginning a day, or going back into an evening, asks
+  before it forgets an unfinished one.
+- Each weekday keeps the evening with the most wishes granted, and the later one in a tie. Open season
+  keeps its latest. **See the evening** changes nothing. Stars are kept apart from evenings, so those
+  from before evenings were kept stay, and don't count in that choice.
+- With two tabs, the unfinished day is the one that was last played. Running a day or moving its clock
+  is playing it, and looking at it or leaving it isn't. A tab that starts over or reaches closing
+  doesn't clear a day that the other has played since.
+- A kept day that can't be read, or isn't a possible day, is dropped alone, and the page says so once.
+  That's when the page opens or next needs its kept days, so an idle tab deletes nothing.
+- If the browser won't save, the page says so, and keeps your days until it's closed or reloaded.
 
 ## The rules that it keeps
 
