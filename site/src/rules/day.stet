@@ -36,6 +36,21 @@ pub fn Day.new(weather: Weather, length: Size) -> Day {
   Day { weather, length }
 }
 
+// The day that comes of playing straight through with these holds, one for each tick.
+pub fn Day.played(weather: Weather, length: Size, holds: [Geyser?]) -> Day {
+  require holds.size <= length
+  claim result.weather == weather and result.length == length and result.holds == holds
+
+  var day = Day(weather, length)
+  for tick, held in holds {
+    invariant day.weather == weather and day.length == length and day.holds == holds[..tick]
+
+    day.step(held)
+  }
+
+  day
+}
+
 // The number of ticks that have passed.
 pub fn Day.now(self) -> Size { @film.size }
 
