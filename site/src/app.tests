@@ -69,9 +69,15 @@ test "while a day is played, no tooltip lies over a button" {
   tab = open_monday()
   (width, height) = each((1280, 800), (900, 600), (360, 1000))
   tab.resize(width, height)
-  owners = ["Choose a day", "How to play", "Mute", "Start the day over", "Fast forward"].map(
-    name => role(:button, name)
-  )
+
+  // There's somewhere to go in both directions, so that every button has its tooltip.
+  tab.click("Open the park")
+  wait_until(tab, "9:20 am")
+  tab.press("b")
+  owners = [
+    "Choose a day", "How to play", "Mute", "Start the day over", "Fast forward", "Go back",
+    "Go forward",
+  ].map(name => role(:button, name))
     + [css(".heron .gauge", showing: "Heat"), css(".heron .gauge", showing: "Pressure")]
     + [css(".wren .gauge", showing: "Heat"), css(".wren .gauge", showing: "Pressure")]
   expect tab.count(css("[data-tip]")) == owners.size

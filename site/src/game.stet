@@ -1,7 +1,8 @@
 // The day that's being played, and the clock that drives it.
 import browser
 import ./records
-import ./rules/day { Day }
+import ./rules/attempt { Attempt }
+import ./rules/day { Day, ticks_per_minute }
 import ./rules/forecast { forecast, height_if_released }
 import ./rules/geyser { Geyser }
 import ./rules/grip { Grip }
@@ -15,6 +16,9 @@ const fast_forward = 3.0
 // After a longer gap between frames, the day falls behind and doesn't leap.
 const longest_frame = 0.25
 
+// How far Go back and Go forward move the clock.
+const stride = 15 * ticks_per_minute
+
 pub type Screen = week | play | evening
 
 pub var screen = Screen.week
@@ -22,7 +26,7 @@ pub var screen = Screen.week
 // This is none in open season, for which no record is kept.
 pub var weekday: Weekday? = none
 pub var plan = Weekday.monday.plan()
-pub var day = Day(@plan.weather, @plan.length)
+pub var attempt = Attempt(Day(@plan.weather, @plan.length))
 pub var is_running = false
 pub var is_fast = false
 var grip = Grip.open
@@ -30,6 +34,7 @@ var grip = Grip.open
 // The part of the next tick that has already passed.
 var partial_tick = 0.0
 
+pub live day = @attempt.day
 pub live held = @grip.held()
 pub live granted = @plan.tours.count(tour => tour.is_granted(@day.film))
 pub live ahead = forecast(@day, @held)
@@ -41,11 +46,29 @@ pub live promised_height = if @held is some(geyser) {
 }
 
 pub live clock = @plan.clock(@day.now())
+pub live can_go_back = @day.now() > 0
+pub live can_go_forward = @day.now() < @attempt.furthest()
 
 // The latest frame of the film, and the part of a tick since it was taken.
 pub fn tick_showing() -> F64 { F64(@day.now()) - 1.0 + @partial_tick }
 
-pub fn pause_or_resume() { @is_running = not @is_running }
+pub fn pause_or_resume() {
+  @is_running = not @is_running
+  if @is_running { @attempt.forget_the_rest() }
+}
+
+pub fn go_back() {
+  if @can_go_back { go_to(@day.now() - stride) }
+}
+
+pub fn go_forward() {
+  if @can_go_forward { go_to(@day.now() + stride) }
+}
+
+pub fn go_to(tick: Int) {
+  @attempt.go_to(tick)
+  (@is_running, @grip, @partial_tick) = (false, Grip.resting_on(@attempt.last_held()), 0.0)
+}
 
 pub fn change_speed() { @is_fast = not @is_fast }
 
@@ -85,7 +108,7 @@ fn close_park() {
 
 pub fn play_again() {
   show(:play)
-  @day = Day(@plan.weather, @plan.length)
+  @attempt = Attempt(Day(@plan.weather, @plan.length))
   (@is_running, @is_fast, @grip, @partial_tick) = (false, false, Grip.open, 0.0)
 }
 
@@ -131,7 +154,7 @@ task keep_time {
     last_frame = now
     while @partial_tick >= 1.0 {
       @partial_tick -= 1.0
-      @day.step(@held)
+      @attempt.step(@held)
     }
 
     if @day.is_over() { close_park() }

@@ -42,16 +42,33 @@ pub fn finish_day(tab: BrowserTab) {
   wait(41s)
 }
 
-// The evening of a Monday on which Wren was held until 10:12 am, and nothing else was done.
-pub fn open_monday_evening() -> BrowserTab {
-  tab = open_monday()
+fn hold_wren_for_the_okafors(tab: BrowserTab) {
   tab.click("Hold Wren")
   tab.click("Open the park")
   wait_until(tab, "10:12 am")
   tab.click("Release Wren")
+}
+
+// The evening of a Monday on which Wren was held until 10:12 am, and nothing else was done.
+pub fn open_monday_evening() -> BrowserTab {
+  tab = open_monday()
+  hold_wren_for_the_okafors(tab)
   finish_day(tab)
   tab
 }
+
+// The same Monday, paused at 10:20 am.
+pub fn open_monday_morning() -> BrowserTab {
+  tab = open_monday()
+  hold_wren_for_the_okafors(tab)
+  wait_until(tab, "10:20 am")
+  tab.click("Pause")
+  tab
+}
+
+pub fn totals(tab: BrowserTab) -> List<Text> { tab.texts(css(".ledger .total")) }
+
+pub fn held_vents(tab: BrowserTab) -> List<Text> { tab.texts(css(".vent:has(.held) h2")) }
 
 // A mark is a row of warm dots, 8 units apart. The vents are 34 units up, and a meter is 7.4.
 pub fn has_mark(tab: BrowserTab, x: F64, meters: Int) -> Bool {

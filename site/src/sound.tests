@@ -1,5 +1,5 @@
 import test_tabs { BrowserTab, wait }
-import ./helpers { open_monday, wait_until }
+import ./helpers { clock, open_monday, wait_until }
 import ./speakers { Speakers, Tune }
 
 with test_tabs, Speakers = SilentSpeakers {}
@@ -65,4 +65,22 @@ test "Mute or Pause stops the noise that's going, until it's pressed again" {
   }
 
   expect not is_noise_off()
+}
+
+test "moving the clock past an arrival and a wish is silent, and so is resuming after it" {
+  set_time_limit(120s)
+  tab = open_monday()
+  grant_the_first_wish(tab)
+  wait_until(tab, "11:45 am")
+  tunes = Speakers.play.calls.size
+  for key in List.filled(8, "b") + List.filled(8, "n") {
+    tab.press(key)
+    wait(250ms)
+    expect is_noise_off()
+  }
+
+  expect clock(tab) == "11:45 am"
+  tab.press("p")
+  wait_until(tab, "11:47 am")
+  expect tunes == 3 and Speakers.play.calls.size == tunes
 }

@@ -10,6 +10,13 @@ pub type Grip = open | pressing(geyser: Geyser, by: Presser, since_ms: F64) | la
 
 const longest_tap_ms = 350.0
 
+// The hand as if it had tapped that vent, or else off.
+pub fn Grip.resting_on(vent: Geyser?) -> Grip {
+  claim result.held() == vent and result is not :pressing(_, _, _)
+
+  if vent is some(geyser) { :latched(geyser) } else { :open }
+}
+
 pub fn Grip.held(self) -> Geyser? {
   match self {
     :open => none

@@ -6,11 +6,13 @@ import ../game
 import ../sound
 import ./help { Help }
 
-pub type Order = pause | hurry | restart | mute | help
+pub type Order = pause | hurry | back | forward | restart | mute | help
 
 const commands: List<Command<Order>> = [
   Command { id: :pause, label: "Pause or resume", keys: "p" },
   Command { id: :hurry, label: "Fast forward", keys: "f" },
+  Command { id: :back, label: "Go back", keys: "b" },
+  Command { id: :forward, label: "Go forward", keys: "n" },
   Command { id: :restart, label: "Start the day over", keys: "r" },
   Command { id: :mute, label: "Mute", keys: "m" },
   Command { id: :help, label: "How to play", keys: "?" },
@@ -28,6 +30,8 @@ fn obey(order: Order) {
   match order {
     :pause => game.pause_or_resume()
     :hurry => game.change_speed()
+    :back => game.go_back()
+    :forward => game.go_forward()
     :restart => start_over()
     :mute => sound.mute_or_unmute()
     :help => {
@@ -50,7 +54,7 @@ action leave() {
 }
 
 fn may_abandon(question: Str, accept: Str) -> Bool {
-  if game.day.now() == 0 { return true }
+  if game.attempt.furthest() == 0 { return true }
   game.stand_by()
   await dialog.confirm(question, detail: "Today's eruptions will be forgotten.", accept: accept)
 }
@@ -69,6 +73,12 @@ pub view Controls() {
     <Tool label="Fast forward" aria-pressed={game.is_fast} on.click={obey(:hurry)}>
       <Icon name={icons.fast_forward}/>
     </Tool>
+    <Tool label="Go back" is_enabled={game.can_go_back} on.click={obey(:back)}>
+      <Icon name={icons.step_back}/>
+    </Tool>
+    <Tool label="Go forward" is_enabled={game.can_go_forward} on.click={obey(:forward)}>
+      <Icon name={icons.step_forward}/>
+    </Tool>
     <PauseButton/>
   </div>
   if @shows_help {
@@ -82,8 +92,17 @@ pub view BackButton() {
   </Tool>
 }
 
-view Tool(label: Str, children: view(), ...button) {
-  <button class="ghost icon" aria-label={label} data-tip={label} ...>children()</button>
+// A disabled button can't take the focus, so it has no tooltip.
+view Tool(label: Str, is_enabled: Bool = true, children: view(), ...button) {
+  <button
+    class="ghost icon"
+    aria-label={label}
+    disabled={not is_enabled}
+    data-tip={if is_enabled { some(label) } else { none }}
+    ...
+  >
+    children()
+  </button>
 }
 
 view PauseButton() {

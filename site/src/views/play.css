@@ -75,12 +75,15 @@ aside {
   .vents > :global(*) { pointer-events: auto; }
 }
 
+@media (max-width: 960px) {
+  h1 small { display: none; }
+}
+
 /* On a narrow screen the stage fills the window, and the chart and the lists are below it. */
 @media (max-width: 860px) {
   .play { grid-template-columns: minmax(0, 1fr); }
   .play > header { flex-wrap: wrap; gap: 0.25rem; }
   h1 { font-size: 1.15rem; }
-  h1 small { display: none; }
   main { display: block; }
   .stage { grid-template-rows: auto minmax(12rem, 1fr) auto auto; min-height: 100%; }
   aside { padding-top: 0.75rem; }

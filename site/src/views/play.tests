@@ -28,7 +28,15 @@ fn is_in_view(tab: BrowserTab, target: Str) -> Bool {
 
 // Those that are out of view, of the things that every moment of play needs.
 fn controls_out_of_view(tab: BrowserTab) -> List<Text> {
-  selectors: List<Text> = [".clock", ".pause", "#scene", ".vent.heron button", ".vent.wren button"]
+  selectors: List<Text> = [
+    ".clock",
+    ".pause",
+    "[aria-label='Go back']",
+    "[aria-label='Go forward']",
+    "#scene",
+    ".vent.heron button",
+    ".vent.wren button",
+  ]
   selectors.filter(selector => not is_in_view(tab, css(selector)))
 }
 
