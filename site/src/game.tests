@@ -1,6 +1,6 @@
 import test_tabs { BrowserTab, css, wait }
 import ./helpers {
-  clock, finish_day, held_vents, open_monday, open_monday_morning, totals, wait_until,
+  clock, finish_day, held_vents, open_monday, open_monday_morning, press_chart, totals, wait_until,
 }
 
 with test_tabs
@@ -21,6 +21,8 @@ test "going back undoes a wish, and going forward grants it again" {
   expect clock(tab) == "10:20 am" and held_vents(tab) == []
   expect tab.texts(css("aside .visit"))[0] == "Granted at 10:12 am" and erupted(tab)[1] == "1,188"
   expect tab.is_disabled("Go forward") and tab.is_enabled("Go back")
+  press_chart(tab, "2:00 pm")
+  expect clock(tab) == "10:20 am"
 }
 
 test "all that the screen says is as it was at that moment" {

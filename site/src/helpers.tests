@@ -66,6 +66,18 @@ pub fn open_monday_morning() -> BrowserTab {
   tab
 }
 
+// The place across Monday's chart of a time. Its 360 minutes run between margins of 60 and 18.
+pub fn chart_x(tab: BrowserTab, time: Str) -> F64 {
+  width = tab.bounding_box(css("#timeline")).width
+  60.0 + (width - 78.0) * F64(minute_of(time) - 9 * 60) / 360.0
+}
+
+pub fn press_chart(tab: BrowserTab, time: Str) {
+  tab.point_at(css("#timeline"), chart_x(tab, time), 50.0)
+  tab.pointer_down()
+  tab.pointer_up()
+}
+
 pub fn totals(tab: BrowserTab) -> List<Text> { tab.texts(css(".ledger .total")) }
 
 pub fn held_vents(tab: BrowserTab) -> List<Text> { tab.texts(css(".vent:has(.held) h2")) }

@@ -1,6 +1,7 @@
 // The day from left to right: Heron's plumes above a line, Wren's below it, and the visits behind.
 import browser
-import ../rules/day { Day, ticks_per_minute }
+import ../rules/attempt { Attempt }
+import ../rules/day { ticks_per_minute }
 import ../rules/geyser { Geyser }
 import ../rules/progress { standing_of }
 import ../rules/week { Plan }
@@ -15,17 +16,30 @@ const middle = 58.0
 const bottom = 88.0
 const pixels_per_meter = 0.68
 
+const hand = rgb(0x8f9de0)
+
+// What was played after the clock is solid and gray, where the forecast is dotted and in color.
+const faded = cream.fade(0.3)
+
 data Chart { pen: Pen, length: Int }
 
 fn Chart.x(self, tick: Int) -> F64 {
   left + (@pen.width - left - right_margin) * F64(tick) / F64(max(@length, 1))
 }
 
+// The whole minute of the day that's nearest to a place across a chart.
+pub fn tick_under(x: F64, width: F64, length: Int) -> Int {
+  minutes = (x - left) / (width - left - right_margin) * F64(length) / F64(ticks_per_minute)
+  minutes.round().to_int_clamped(0, length / ticks_per_minute) * ticks_per_minute
+}
+
 fn y_of(geyser: Geyser, pixels: F64) -> F64 {
   if geyser == :heron { middle - pixels } else { middle + pixels }
 }
 
-pub fn draw_timeline(pen: Pen, plan: Plan, day: Day, ahead: [Frame]) {
+pub fn draw_timeline(pen: Pen, plan: Plan, attempt: Attempt, ahead: [Frame]) {
+  day = attempt.day
+  whole = attempt.whole()
   chart = Chart { pen, length: day.length }
   pen.box(0.0, 0.0, pen.width, pen.height, rgb(0x211a27))
   chart.draw_visits(plan, day.film)
@@ -34,15 +48,20 @@ pub fn draw_timeline(pen: Pen, plan: Plan, day: Day, ahead: [Frame]) {
     color = color_of(geyser)
     pen.write(geyser.title, 6.0, y_of(geyser, 12.0), 12.0, color, align: :left)
     pen.fill(chart.outline(geyser, day.film, 0), color)
+    pen.fill(chart.outline(geyser, whole.film[day.now()..], day.now()), faded)
+    pen.stroke(chart.bars(geyser, whole.holds[day.now()..], day.now()), 4.0, hand.fade(0.4))
     guess = chart.outline(geyser, ahead, day.now())
     pen.fill(guess, color.fade(0.22))
     pen.dots(guess, 1.6, 3.5, color)
-    chart.draw_holds(geyser, day.holds)
+    pen.stroke(chart.bars(geyser, day.holds, 0), 4.0, hand)
   }
 
-  if not day.is_over() {
-    pen.line((chart.x(day.now()), 3.0), (chart.x(day.now()), bottom), 2.0, cream)
-  }
+  if whole.now() > day.now() { chart.mark(whole.now(), faded) }
+  if not day.is_over() { chart.mark(day.now(), cream) }
+}
+
+fn Chart.mark(self, tick: Int, color: Color) {
+  @pen.line((@x(tick), 3.0), (@x(tick), bottom), 2.0, color)
 }
 
 fn Chart.draw_visits(self, plan: Plan, film: [Frame]) {
@@ -92,15 +111,15 @@ fn Chart.outline(self, geyser: Geyser, frames: [Frame], first: Int) -> Path2D {
   path
 }
 
-// A bar along the line, on the side of the geyser that was held.
-fn Chart.draw_holds(self, geyser: Geyser, holds: [Geyser?]) {
+// A bar along the line for each hold, on the side of the geyser that was held.
+fn Chart.bars(self, geyser: Geyser, holds: [Geyser?], first: Int) -> Path2D {
   bars = Path2D()
   y = y_of(geyser, 3.0)
-  for tick, held in holds {
+  for i, held in holds {
     if held != geyser { continue }
-    if tick == 0 or holds[tick - 1] != held { bars.move_to(@x(tick), y) }
-    if tick == holds.size - 1 or holds[tick + 1] != held { bars.line_to(@x(tick + 1), y) }
+    if i == 0 or holds[i - 1] != held { bars.move_to(@x(first + i), y) }
+    if i == holds.size - 1 or holds[i + 1] != held { bars.line_to(@x(first + i + 1), y) }
   }
 
-  @pen.stroke(bars, 4.0, rgb(0x8f9de0))
+  bars
 }

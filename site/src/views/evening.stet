@@ -26,7 +26,7 @@ pub view Evening() {
       </div>
     </header>
     <Postcards/>
-    <Timeline/>
+    <Timeline follows_drags={false} on.choose={}/>
     <div class="papers">
       <div class="column"><Log/><Ledger basin={game.day.basin}/></div>
       <Eruptions/>

@@ -1,6 +1,12 @@
+div {
+  margin-top: 0.35rem;
+  cursor: pointer;
+  touch-action: pan-y pinch-zoom;
+  user-select: none;
+}
+
 canvas {
   display: block;
   width: 100%;
   height: 106px;
-  margin-top: 0.35rem;
 }

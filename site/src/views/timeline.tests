@@ -1,6 +1,9 @@
 import test_tabs { BrowserTab, TestColor, css, wait }
 import ../draw/lettering { Lettering }
-import ../helpers { HeardLettering, has_mark, open_day, open_monday, read_labels, wait_until }
+import ../helpers {
+  HeardLettering, chart_x, clock, has_mark, held_vents, open_day, open_monday, open_monday_morning,
+  press_chart, read_labels, wait_until,
+}
 import ../rules/geyser { Geyser }
 import ../rules/helpers as rules
 import ../rules/week { Weekday }
@@ -129,4 +132,68 @@ test "each name stands clear of the plot in any window, even with a hold charted
     wait(1s)
     expect room_after_name(tab, row) >= 10
   }
+}
+
+test "a press goes to the minute under it and pauses, and a drag follows until it's lifted" {
+  tab = open_monday_morning()
+  tab.click("Resume")
+  press_chart(tab, "10:12 am")
+  wait(1s)
+  expect clock(tab) == "10:12 am" and held_vents(tab) == ["Wren"]
+  tab.pointer_down()
+  for (time, reached) in [
+    ("9:31 am", "9:31 am"), ("8:45 am", "9:00 am"), ("2:00 pm", "10:20 am"),
+    ("10:13 am", "10:13 am"),
+  ] {
+    tab.point_at(css("#timeline"), chart_x(tab, time), 50.0)
+    expect clock(tab) == reached
+  }
+
+  tab.pointer_up()
+  tab.point_at(css("#timeline"), chart_x(tab, "9:31 am"), 50.0)
+  tab.right_click(css("#timeline"))
+  expect clock(tab) == "10:13 am" and held_vents(tab) == []
+}
+
+expect [0.0, 60.0, 60.9, 61.1, 204.0, 900.0].map(x => tick_under(x, 798.0, 1800))
+  == [0, 0, 0, 5, 360, 1800]
+
+test "a finger moves the clock by a tap or a sideways drag, and not by scrolling" {
+  tab = open_monday_morning()
+  tab.resize(390, 750)
+  chart = css("#timeline")
+  tab.finger_down(chart, chart_x(tab, "9:30 am"), 80.0)
+  tab.finger_move(chart, chart_x(tab, "9:30 am") + 10.0, 10.0)
+  tab.finger_up()
+  expect clock(tab) == "10:20 am"
+  tab.finger_down(chart, chart_x(tab, "9:30 am"), 50.0)
+  tab.finger_up()
+  expect clock(tab) == "9:30 am"
+  tab.finger_down(chart, chart_x(tab, "9:30 am"), 50.0)
+  tab.finger_move(chart, chart_x(tab, "10:15 am"), 50.0)
+  expect clock(tab) == "10:15 am"
+}
+
+fn is_gray(color: TestColor) -> Bool { 80 < color.r < 140 and (color.r - color.b).abs() < 12 }
+
+test "the later part is charted in gray, apart from the forecast, until the day resumes" {
+  set_time_limit(120s)
+  tab = open_monday()
+  tab.click("Open the park")
+  wait_until(tab, "10:40 am")
+  tab.click("Hold Heron")
+  wait_until(tab, "11:00 am")
+  press_chart(tab, "9:00 am")
+  wait(1s)
+
+  // Wren played from 9:38 to 9:52, and the forecast has it later.
+  guess = color(tab, 55, -5.0)
+  expect guess.r > 70 and guess.r > guess.b + 15 and not is_gray(guess)
+  tab.click("Hold Wren")
+  wait(1s)
+  expect is_gray(color(tab, 43, -6.0)) and color(tab, 55, -5.0) == blank
+  expect color(tab, 115, 3.0) != hand and color(tab, 115, 3.0) != blank
+  tab.click("Open the park")
+  wait(1s)
+  expect color(tab, 43, -6.0) == blank and color(tab, 115, 3.0) == blank
 }
