@@ -68,6 +68,14 @@ pub fn go_forward() {
 pub fn go_to(tick: Int) {
   @attempt.go_to(tick)
   (@is_running, @grip, @partial_tick) = (false, Grip.resting_on(@attempt.last_held()), 0.0)
+  if @day.is_over() { close_park() }
+}
+
+// From the evening, back into its day.
+pub fn return_to(tick: Int) {
+  show(:play)
+  @is_fast = false
+  go_to(tick)
 }
 
 pub fn change_speed() { @is_fast = not @is_fast }

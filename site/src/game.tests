@@ -1,6 +1,7 @@
-import test_tabs { BrowserTab, css, wait }
+import test_tabs { BrowserTab, css, in_row, wait }
 import ./helpers {
-  clock, finish_day, held_vents, open_monday, open_monday_morning, press_chart, totals, wait_until,
+  clock, finish_day, held_vents, open_monday, open_monday_evening, open_monday_morning, press_chart,
+  totals, wait_until,
 }
 
 with test_tabs
@@ -107,12 +108,42 @@ fn release_too_late(tab: BrowserTab) {
   finish_day(tab)
 }
 
-test "an eruption that was undone leaves no trace in the evening" {
-  set_time_limit(120s)
+// The times at which the log says that wishes were granted.
+fn granted_at(tab: BrowserTab) -> List<Text> {
+  tab.texts(css(".log li")).filter_map(line => line.cut_text("Got it at ").1.map(time => "{time}"))
+}
+
+test "an eruption that was undone leaves no trace, and the visit that it cost can be tried again" {
+  set_time_limit(4m)
   tab = open_monday_morning()
   release_too_late(tab)
   expect tab.is_visible("Monday: 0 of 3 wishes granted")
   expect tab.has_text(css(".log"), "9 eruptions threw 15,970 barrels")
   expect tab.texts(css(".eruptions tbody tr", showing: "Wren"))[0].starts_with("Wren 10:55 am 35 m")
-  expect not tab.screen().contains("10:12")
+  expect not tab.screen().contains("10:12") and tab.count("Try this visit again") == 3
+
+  tab.click(in_row("The Okafor family", "Try this visit again"))
+  expect clock(tab) == "9:00 am" and held_vents(tab) == [] and tab.is_disabled("Go back")
+  press_chart(tab, "10:12 am")
+  tab.click("Release Wren")
+  tab.click("Resume")
+  finish_day(tab)
+  expect tab.is_visible("Monday: 3 of 3 wishes granted")
+  expect granted_at(tab) == ["10:12 am.", "12:35 pm.", "2:27 pm."]
+  expect tab.has_text(css(".log"), "9 eruptions threw 14,760 barrels")
+  expect tab.count("Try this visit again") == 0
+}
+
+test "the evening's chart goes back into the day, and going forward shows the same evening" {
+  set_time_limit(120s)
+  tab = open_monday_evening()
+  evening = tab.screen()
+  press_chart(tab, "3:02 pm")
+  expect tab.screen() == evening
+  press_chart(tab, "2:40 pm")
+  expect clock(tab) == "2:40 pm" and tab.attribute("Fast forward", "aria-pressed") == "false"
+  tab.click("Go forward")
+  expect clock(tab) == "2:55 pm"
+  tab.click("Go forward")
+  expect tab.screen() == evening
 }

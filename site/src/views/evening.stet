@@ -26,7 +26,7 @@ pub view Evening() {
       </div>
     </header>
     <Postcards/>
-    <Timeline follows_drags={false} on.choose={}/>
+    <Timeline follows_drags={false} on.choose={if value < game.day.now() { game.return_to(value) }}/>
     <div class="papers">
       <div class="column"><Log/><Ledger basin={game.day.basin}/></div>
       <Eruptions/>

@@ -72,4 +72,11 @@ button {
   color: inherit;
 }
 
-button:hover { background: rgb(0 0 0 / 0.1); }
+button.again {
+  grid-column: 1 / -1;
+  justify-self: stretch;
+  border: 1px solid #b9ab93;
+  background: transparent;
+}
+
+button:hover, button.again:hover { background: rgb(0 0 0 / 0.1); }

@@ -4,10 +4,14 @@ import icons { Icon }
 import ../draw/pen { Pen }
 import ../draw/photograph { draw_postcard }
 import ../game
+import ../rules/day { ticks_per_minute }
 import ../rules/postcard { message, photographs }
 import ../rules/progress { describe_wish }
 import ../rules/tour { Tour }
 import ./prose { Prose }
+
+// A visit is tried again from this long before its party arrives.
+const run_up = 60 * ticks_per_minute
 
 pub view Postcards() {
   <ul class="postcards" aria-label="Postcards">
@@ -35,7 +39,8 @@ view Postcard(index: Int, tour: Tour) {
         if @is_granted { "Granted" } else { "Missed" }
       </span>
       <p class="sender">
-        <b>{tour.name}</b><small><Prose words="Wished for: {describe_wish(tour.wish)}"/></small>
+        <b id="sender-{index}">{tour.name}</b>
+        <small><Prose words="Wished for: {describe_wish(tour.wish)}"/></small>
       </p>
       <button
         class="ghost icon"
@@ -45,6 +50,16 @@ view Postcard(index: Int, tour: Tour) {
       >
         <Icon name={icons.download}/>
       </button>
+      if not @is_granted {
+        <button
+          class="again"
+          aria-describedby="sender-{index}"
+          on.click={game.return_to(tour.arrives - run_up)}
+        >
+          <Icon name={icons.step_back}/>
+          "Try this visit again"
+        </button>
+      }
     </div>
   </li>
 }
