@@ -36,7 +36,7 @@ var partial_tick = 0.0
 
 pub live day = @attempt.day
 pub live held = @grip.held()
-pub live granted = @plan.tours.count(tour => tour.is_granted(@day.film))
+pub live granted = @plan.granted(@day.film)
 pub live ahead = forecast(@day, @held)
 
 pub live promised_height = if @held is some(geyser) {

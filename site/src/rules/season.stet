@@ -9,6 +9,11 @@ import ./week { Plan, booking }
 import ./wish { Frame, Wish }
 
 const minutes_open = 8 * 60
+pub const season_length = minutes_open * ticks_per_minute
+
+pub const seeds = 1_000_000_000
+
+pub type Seed = Int where 0 <= it < seeds
 
 // Days are drawn until one has this many parties, or the tries run out.
 const enough_parties = 4
@@ -40,6 +45,8 @@ pub type Rehearsed { pub readonly plan: Plan, coached: Day, idle: Day }
   }
 
 pub fn open_season(seed: Int) -> Rehearsed {
+  claim result.plan.length == season_length
+
   var dice = random.new(seed), best = rehearse(draft(edit dice))
   for _ in 1..most_tries {
     if best.plan.tours.size >= enough_parties { break }
@@ -70,7 +77,7 @@ fn draft(edit dice: random.Rng) -> Plan {
     theme: "A new day every time",
     outlook: describe(weather),
     opens: (7 + dice.below(10)) * 60,
-    length: minutes_open * ticks_per_minute,
+    length: season_length,
     weather,
     tours,
   }

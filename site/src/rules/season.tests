@@ -12,3 +12,15 @@ test "a day of open season has enough parties, who can all be pleased, but not b
   expect plan.tours.size >= 4
   expect granted(plan, coached.holds) == plan.tours.size and granted(plan, []) == 0
 }
+
+// A kept day of open season has only its seed, so dealing differently would change it.
+test "a seed deals the day that it always has" {
+  plan = open_season(1).plan
+  expect plan.opens == 10 * 60 and plan.weather == Weather { seed: 702_921, inflow: 16, fire: 112 }
+  expect plan.tours == [
+    booking("Cedar Hill School", 3, :tall(:wren, 26), 65, 110),
+    booking("The Haddad family", 6, :alternating, 140, 175),
+    booking("The Bell Ringers", 4, :tall(:wren, 32), 215, 250),
+    booking("The Night Nurses", 3, :together, 300, 345),
+  ]
+}

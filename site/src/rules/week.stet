@@ -1,10 +1,13 @@
 // The seven days of the season: their weather, and the tours that are booked.
+import json { Json }
 import ./day { ticks_per_minute }
 import ./tour { Tour }
 import ./weather { Weather }
-import ./wish { Wish }
+import ./wish { Frame, Wish }
 
 pub type Weekday = monday | tuesday | wednesday | thursday | friday | saturday | sunday
+
+pub Weekday is Json
 
 // The park opens at the minute `opens` after midnight, and stays open for `length` ticks.
 pub data Plan {
@@ -24,6 +27,8 @@ pub fn Plan.clock(self, tick: Int) -> Text {
   hour = minute / 60 % 24
   "{(hour + 11) % 12 + 1}:{(minute % 60).zero_pad(2)} {if hour < 12 { "am" } else { "pm" }}"
 }
+
+pub fn Plan.granted(self, film: [Frame]) -> Size { @tours.count(tour => tour.is_granted(film)) }
 
 pub fn Weekday.next(self) -> Weekday? { Weekday.all.get(Int(self) + 1) }
 
