@@ -6,8 +6,9 @@ import ./rules/day { Day, ticks_per_minute }
 import ./rules/forecast { forecast, height_if_released }
 import ./rules/geyser { Geyser }
 import ./rules/grip { Grip }
-import ./rules/season { open_season }
-import ./rules/week { Plan, Weekday }
+import ./rules/kept { Choice, KeptDay }
+import ./rules/season { seeds }
+import ./shelf
 
 // At this rate an hour in the park takes fifteen seconds.
 const ticks_per_second = 20.0
@@ -19,13 +20,15 @@ const longest_frame = 0.25
 // How far Go back and Go forward move the clock.
 const stride = 15 * ticks_per_minute
 
+// A running day is saved this often.
+const saving_interval = 5 * ticks_per_minute
+
 pub type Screen = week | play | evening
 
 pub var screen = Screen.week
 
-// This is none in open season, for which no record is kept.
-pub var weekday: Weekday? = none
-pub var plan = Weekday.monday.plan()
+pub var choice = Choice.weekday(:monday)
+pub var plan = @choice.plan()
 pub var attempt = Attempt(Day(@plan.weather, @plan.length))
 pub var is_running = false
 pub var is_fast = false
@@ -33,6 +36,9 @@ var grip = Grip.open
 
 // The part of the next tick that has already passed.
 var partial_tick = 0.0
+
+// The day as this tab last saved or opened it.
+var last_kept: KeptDay? = none
 
 pub live day = @attempt.day
 pub live held = @grip.held()
@@ -55,6 +61,7 @@ pub fn tick_showing() -> F64 { F64(@day.now()) - 1.0 + @partial_tick }
 pub fn pause_or_resume() {
   @is_running = not @is_running
   if @is_running { @attempt.forget_the_rest() }
+  keep_day()
 }
 
 pub fn go_back() {
@@ -66,10 +73,14 @@ pub fn go_forward() {
 }
 
 pub fn go_to(tick: Int) {
+  stand_by()
+  from = @day.now()
   @attempt.go_to(tick)
-  (@is_running, @grip, @partial_tick) = (false, Grip.resting_on(@attempt.last_held()), 0.0)
-  if @day.is_over() { close_park() }
+  rest_hand()
+  if @day.is_over() { close_park() } else if @day.now() != from { keep_day() }
 }
+
+fn rest_hand() { (@grip, @partial_tick) = (Grip.resting_on(@attempt.last_held()), 0.0) }
 
 // From the evening, back into its day.
 pub fn return_to(tick: Int) {
@@ -82,20 +93,41 @@ pub fn change_speed() { @is_fast = not @is_fast }
 
 // For when the player's attention is somewhere else.
 pub fn stand_by() {
+  // A paused day has been saved already, and another tab may have played since.
+  if @is_running { keep_day() }
   @is_running = false
   @grip = @grip.interrupt()
 }
 
-pub fn begin(chosen: Weekday) {
-  @weekday = chosen
+fn keep_day() {
+  kept = KeptDay.of(@choice, @attempt)
+  if kept.place() != :unfinished { return forget_day() }
+  shelf.keep_unfinished(kept)
+  @last_kept = kept
+}
+
+fn forget_day() {
+  if @last_kept.take() is some(kept) { shelf.forget_unfinished(kept) }
+}
+
+pub fn deal() -> Choice { :open_season(Random.below(seeds)) }
+
+pub fn begin(chosen: Choice) {
+  @choice = chosen
   @plan = chosen.plan()
   play_again()
 }
 
-pub fn begin_open_season() {
-  @weekday = none
-  @plan = open_season(Random.below(1_000_000_000)).plan
-  play_again()
+pub fn continue_day() {
+  shelf.read_again()
+  if shelf.unfinished is some(kept) { open(kept) }
+}
+
+fn open(kept: KeptDay) {
+  (@choice, @plan) = (kept.choice, kept.choice.plan())
+  (@attempt, @last_kept, @is_fast) = (kept.reopen(@plan), kept, false)
+  rest_hand()
+  show(:play)
 }
 
 pub fn leave() {
@@ -110,11 +142,13 @@ fn show(next: Screen) {
 
 fn close_park() {
   stand_by()
-  if @weekday is some(weekday) { records.note(weekday, @granted) }
+  forget_day()
+  if @choice is :weekday(weekday) { records.note(weekday, @granted) }
   show(:evening)
 }
 
 pub fn play_again() {
+  forget_day()
   show(:play)
   @attempt = Attempt(Day(@plan.weather, @plan.length))
   (@is_running, @is_fast, @grip, @partial_tick) = (false, false, Grip.open, 0.0)
@@ -160,12 +194,17 @@ task keep_time {
     speed = if @is_fast { fast_forward } else { 1.0 }
     @partial_tick += min((now - last_frame) / 1000.0, longest_frame) * ticks_per_second * speed
     last_frame = now
+    from = @day.now()
     while @partial_tick >= 1.0 {
       @partial_tick -= 1.0
       @attempt.step(@held)
     }
 
-    if @day.is_over() { close_park() }
+    if @day.is_over() {
+      close_park()
+    } else if @day.now() / saving_interval != from / saving_interval {
+      keep_day()
+    }
   }
 }
 

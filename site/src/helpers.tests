@@ -78,6 +78,12 @@ pub fn press_chart(tab: BrowserTab, time: Str) {
   tab.pointer_up()
 }
 
+// The first screen's Continue button, if it has one.
+pub fn offer(tab: BrowserTab) -> List<Text> {
+  expect tab.is_visible(css(".week"))
+  tab.texts(css("button", showing: "Continue"))
+}
+
 pub fn totals(tab: BrowserTab) -> List<Text> { tab.texts(css(".ledger .total")) }
 
 pub fn held_vents(tab: BrowserTab) -> List<Text> { tab.texts(css(".vent:has(.held) h2")) }

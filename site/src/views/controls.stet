@@ -44,19 +44,13 @@ fn obey(order: Order) {
 action start_over() {
   skip if running
 
-  if await may_abandon("Start the day over?", "Start over") { game.play_again() }
+  if await may_start_over() { game.play_again() }
 }
 
-action leave() {
-  skip if running
-
-  if await may_abandon("Leave this day?", "Leave") { game.leave() }
-}
-
-fn may_abandon(question: Str, accept: Str) -> Bool {
+fn may_start_over() -> Bool {
   if game.attempt.furthest() == 0 { return true }
   game.stand_by()
-  await dialog.confirm(question, detail: "Today's eruptions will be forgotten.", accept: accept)
+  await dialog.confirm("Start the day over?", detail: "Today's eruptions will be forgotten.", accept: "Start over")
 }
 
 pub view Controls() {
@@ -87,7 +81,7 @@ pub view Controls() {
 }
 
 pub view BackButton() {
-  <Tool label="Choose a day" data-tip-side="right" on.click={leave()}>
+  <Tool label="Choose a day" data-tip-side="right" on.click={game.leave()}>
     <Icon name={icons.arrow_left}/>
   </Tool>
 }

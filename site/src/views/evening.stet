@@ -2,6 +2,7 @@
 import icons { Icon }
 import ../game
 import ../rules/log { write_log }
+import ./asking
 import ./eruptions { Eruptions }
 import ./ledger { Ledger }
 import ./postcards { Postcards }
@@ -21,12 +22,12 @@ pub view Evening() {
       </hgroup>
       <div class="row">
         <button class="ghost" on.click={game.leave()}>"Choose a day"</button>
-        <button on.click={game.play_again()}><Icon name={icons.rotate_ccw}/>"Play it again"</button>
+        <button on.click={asking.begin(game.choice)}><Icon name={icons.rotate_ccw}/>"Play it again"</button>
         <Onward/>
       </div>
     </header>
     <Postcards/>
-    <Timeline follows_drags={false} on.choose={if value < game.day.now() { game.return_to(value) }}/>
+    <Timeline follows_drags={false} on.choose={if value < game.day.now() { asking.return_to(value) }}/>
     <div class="papers">
       <div class="column"><Log/><Ledger basin={game.day.basin}/></div>
       <Eruptions/>
@@ -35,13 +36,13 @@ pub view Evening() {
 }
 
 view Onward() {
-  if game.weekday?.next() is some(next) {
-    <button class="primary" on.click={game.begin(next)}>
+  if game.choice.day_of_week()?.next() is some(next) {
+    <button class="primary" on.click={asking.begin(:weekday(next))}>
       "On to {next.plan().title}"
       <Icon name={icons.arrow_right}/>
     </button>
   } else {
-    <button class="primary" on.click={game.begin_open_season()}>
+    <button class="primary" on.click={asking.begin(game.deal())}>
       "A new day"
       <Icon name={icons.dices}/>
     </button>

@@ -8,6 +8,7 @@ import ../rules/day { ticks_per_minute }
 import ../rules/postcard { message, photographs }
 import ../rules/progress { describe_wish }
 import ../rules/tour { Tour }
+import ./asking
 import ./prose { Prose }
 
 // A visit is tried again from this long before its party arrives.
@@ -54,7 +55,7 @@ view Postcard(index: Int, tour: Tour) {
         <button
           class="again"
           aria-describedby="sender-{index}"
-          on.click={game.return_to(tour.arrives - run_up)}
+          on.click={asking.return_to(tour.arrives - run_up)}
         >
           <Icon name={icons.step_back}/>
           "Try this visit again"

@@ -2,7 +2,10 @@
 import icons { Icon }
 import ../game
 import ../records
+import ../rules/kept { Choice }
 import ../rules/week { Weekday }
+import ../shelf
+import ./asking
 import ./cover { Cover }
 import ./stars { Stars }
 
@@ -15,11 +18,12 @@ pub view Week() {
         "You're the spirit of the mountain, and your only power is to hold one vent shut. "
         "Delay one geyser, feed the other, and put on a show while the visitors are here."
       </p>
+      if shelf.unfinished is some(day) { <ContinueButton choice={day.choice} now={day.now}/> }
       <BeginButton/>
       <ol aria-label="Days">
         for weekday in Weekday.all { <li><DayButton weekday={weekday}/></li> }
         <li>
-          <button class="plain day season" on.click={game.begin_open_season()}>
+          <button class="plain day season" on.click={asking.begin(game.deal())}>
             <b>"Open season"</b>
             <small>"A new day every time"</small>
             <Icon name={icons.dices}/>
@@ -30,14 +34,24 @@ pub view Week() {
   </main>
 }
 
+view ContinueButton(choice: Choice, now: Int) {
+  live plan = choice.plan()
+
+  <button class="primary begin" on.click={game.continue_day()}>
+    <Icon name={icons.play}/>
+    "Continue {@plan.title}, {@plan.clock(now)}"
+  </button>
+}
+
 view BeginButton() {
   live unplayed = records.first_unplayed()
 
   <button
-    class="primary begin"
-    on.click={
-      if @unplayed is some(weekday) { game.begin(weekday) } else { game.begin_open_season() }
-    }
+    class="begin"
+    class.primary={shelf.unfinished is none}
+    on.click={asking.begin(
+      if @unplayed is some(weekday) { :weekday(weekday) } else { game.deal() }
+    )}
   >
     <Icon name={icons.play}/>
     if @unplayed is some(weekday) { "Begin {weekday.plan().title}" } else { "Begin a new day" }
@@ -47,7 +61,7 @@ view BeginButton() {
 view DayButton(weekday: Weekday) {
   live plan = weekday.plan()
 
-  <button class="plain day {weekday.name}" on.click={game.begin(weekday)}>
+  <button class="plain day {weekday.name}" on.click={asking.begin(:weekday(weekday))}>
     <b>{@plan.title}</b>
     <small>{@plan.theme}</small>
     <Stars earned={records.best(weekday) else 0} out_of={@plan.tours.size}/>

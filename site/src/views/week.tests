@@ -49,13 +49,13 @@ test "a worse day doesn't replace a better one" {
   expect stars(tab, "monday") == "2 of 3 stars"
 }
 
-test "a day that's abandoned is asked about, stops, and isn't recorded" {
+test "a day that's left isn't asked about, stops, and isn't recorded" {
   tab = open_monday()
   tab.click("Open the park")
   wait_until(tab, "9:10 am")
   tab.click("Choose a day")
-  tab.click("Leave")
   wait(2s)
+  expect tab.is_visible("Continue Monday, 9:10 am")
   expect tab.is_visible("Begin Monday") and tab.stored(:local, "records") is none
 }
 

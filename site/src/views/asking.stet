@@ -1,0 +1,30 @@
+// The ways into a day that would forget the unfinished one, and so ask first.
+import widgets/dialog
+import ../game
+import ../rules/kept { Choice }
+import ../shelf
+
+pub action begin(choice: Choice) {
+  skip if running
+
+  if await make_room() { game.begin(choice) }
+}
+
+pub action return_to(tick: Int) {
+  skip if running
+
+  if await make_room() { game.return_to(tick) }
+}
+
+fn make_room() -> Bool {
+  shelf.read_again()
+  day = shelf.unfinished else return true
+  plan = day.choice.plan()
+  is_agreed = await dialog.confirm(
+    "Forget your unfinished day?",
+    detail: "{plan.title} is paused at {plan.clock(day.now)}, and only one unfinished day is kept.",
+    accept: "Forget it",
+  )
+  if is_agreed { shelf.forget_unfinished(day) }
+  is_agreed
+}
