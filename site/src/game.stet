@@ -6,7 +6,7 @@ import ./rules/day { Day, ticks_per_minute }
 import ./rules/forecast { forecast, height_if_released }
 import ./rules/geyser { Geyser }
 import ./rules/grip { Grip }
-import ./rules/kept { Choice, KeptDay }
+import ./rules/kept { Choice, KeptDay, Place }
 import ./rules/season { seeds }
 import ./shelf
 
@@ -80,7 +80,9 @@ pub fn go_to(tick: Int) {
   if @day.is_over() { close_park() } else if @day.now() != from { keep_day() }
 }
 
-fn rest_hand() { (@grip, @partial_tick) = (Grip.resting_on(@attempt.last_held()), 0.0) }
+fn rest_hand() {
+  (@grip, @partial_tick) = (Grip.resting_on(@attempt.last_held()), 0.0)
+}
 
 // From the evening, back into its day.
 pub fn return_to(tick: Int) {
@@ -118,16 +120,14 @@ pub fn begin(chosen: Choice) {
   play_again()
 }
 
-pub fn continue_day() {
+// Shows a kept day where it was left, and saves nothing.
+pub fn open(place: Place) {
   shelf.read_again()
-  if shelf.unfinished is some(kept) { open(kept) }
-}
-
-fn open(kept: KeptDay) {
+  kept = shelf.day_in(place) else return
   (@choice, @plan) = (kept.choice, kept.choice.plan())
   (@attempt, @last_kept, @is_fast) = (kept.reopen(@plan), kept, false)
   rest_hand()
-  show(:play)
+  show(if @day.is_over() { :evening } else { :play })
 }
 
 pub fn leave() {
@@ -144,6 +144,7 @@ fn close_park() {
   stand_by()
   forget_day()
   if @choice is :weekday(weekday) { records.note(weekday, @granted) }
+  shelf.keep_evening(KeptDay.of(@choice, @attempt))
   show(:evening)
 }
 

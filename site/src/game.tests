@@ -1,7 +1,7 @@
 import test_tabs { BrowserTab, css, in_row, wait }
 import ./helpers {
-  clock, finish_day, held_vents, open_monday, open_monday_evening, open_monday_morning, press_chart,
-  totals, wait_until,
+  clock, finish_day, granted_at, held_vents, open_monday, open_monday_evening, open_monday_morning,
+  press_chart, totals, wait_until,
 }
 
 with test_tabs
@@ -106,11 +106,6 @@ fn release_too_late(tab: BrowserTab) {
   wait_until(tab, "10:55 am")
   tab.click("Release Wren")
   finish_day(tab)
-}
-
-// The times at which the log says that wishes were granted.
-fn granted_at(tab: BrowserTab) -> List<Text> {
-  tab.texts(css(".log li")).filter_map(line => line.cut_text("Got it at ").1.map(time => "{time}"))
 }
 
 test "an eruption that was undone leaves no trace, and the visit that it cost can be tried again" {

@@ -1,6 +1,11 @@
 import browser
-import test_tabs { BrowserTab, TestColor, css, open_tab, wait }
+import test_tabs { BrowserTab, TestColor, css, in_row, open_blank_tab, open_tab, wait }
 import ./draw/lettering { Lettering }
+import ./rules/attempt { Attempt }
+import ./rules/geyser { Geyser }
+import ./rules/helpers { Hold, play }
+import ./rules/kept { KeptDay, write_day }
+import ./rules/week { Weekday }
 
 pub fn open_monday() -> BrowserTab { open_day("Begin Monday") }
 
@@ -82,6 +87,42 @@ pub fn press_chart(tab: BrowserTab, time: Str) {
 pub fn offer(tab: BrowserTab) -> List<Text> {
   expect tab.is_visible(css(".week"))
   tab.texts(css("button", showing: "Continue"))
+}
+
+// The times at which the log says that wishes were granted.
+pub fn granted_at(tab: BrowserTab) -> List<Text> {
+  tab.texts(css(".log li")).filter_map(line => line.cut_text("Got it at ").1.map(time => "{time}"))
+}
+
+pub fn stars(tab: BrowserTab, day: Str) -> Text? {
+  tab.attribute(css(".{day} .stars"), "aria-label")
+}
+
+pub fn see_the_evening(tab: BrowserTab, title: Str) { tab.click(in_row(title, "See the evening")) }
+
+// Friday with Heron held from opening, paused at 12:44 pm.
+pub fn play_into_friday(tab: BrowserTab) {
+  tab.click(css(".friday"))
+  tab.press("a")
+  tab.click("Open the park")
+  wait_until(tab, "12:44 pm")
+  tab.click("Pause")
+}
+
+// What the page would save on reaching the closing of a Monday with these holds.
+pub fn saved_monday(holds: [Hold]) -> Text {
+  write_day(KeptDay.of(:weekday(:monday), Attempt(play(Weekday.monday.plan(), holds))))
+}
+
+// The first screen, after a Monday on which every wish was granted.
+pub fn open_after_monday() -> BrowserTab {
+  tab = open_blank_tab()
+  tab.add_touch_screen()
+  tab.store(:local, "records", `{"best":{"monday":3}}`)
+  tab.store(:local, "day/monday", saved_monday([(Geyser.wren, 0, 72)]))
+  tab.visit("/")
+  tab.set_frame_rate(4)
+  tab
 }
 
 pub fn totals(tab: BrowserTab) -> List<Text> { tab.texts(css(".ledger .total")) }

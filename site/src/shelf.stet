@@ -1,14 +1,18 @@
 // The days that the browser keeps. Each has a key of its own, so damage to one spares the others.
 import storage
-import ./rules/kept { KeptDay, Place, read_day, write_day }
+import ./rules/kept { KeptDay, Place, evening_to_keep, read_day, write_day }
+import ./rules/week { Weekday }
 
 const prefix = "day/"
 
-const places: List<Place> = [:unfinished]
+const places: List<Place> =
+  [Place.unfinished, :evening(none)] + Weekday.all.map(weekday => Place.evening(weekday))
 
 var days = Map<Place, KeptDay>()
 
-pub live unfinished = @days.get(:unfinished)
+pub live unfinished = day_in(:unfinished)
+
+pub fn day_in(place: Place) -> KeptDay? { @days.get(place) }
 
 fn key_of(place: Place) -> Text {
   match place {
@@ -30,17 +34,23 @@ pub fn read_again() {
   }
 }
 
-fn remember(place: Place, day: KeptDay?) {
+fn remember(place: Place, day: read KeptDay?) {
   if day is some(kept) { @days[place] = kept } else { _ = @days.swap_remove(place) }
 }
 
-fn put(place: Place, day: KeptDay?) {
+fn put(place: Place, day: read KeptDay?) {
   remember(place, day)
   text = if day is some(kept) { some(write_day(kept)) } else { none }
   _ = Storage.set(:local, key_of(place), text)
 }
 
 pub fn keep_unfinished(day: KeptDay) { put(:unfinished, day) }
+
+pub fn keep_evening(day: KeptDay) {
+  read_again()
+  place = Place.evening(day.choice.day_of_week())
+  put(place, evening_to_keep(day_in(place), day))
+}
 
 // If another tab has played since, its day stays.
 pub fn forget_unfinished(day: KeptDay) {

@@ -1,7 +1,8 @@
-import test_tabs { BrowserTab, css, role, wait }
+import test_tabs { BrowserTab, css, in_row, open_tab, role, wait }
 import ./helpers {
-  clock, finish_day, held_vents, minute_of, offer, open_day, open_monday, open_monday_morning,
-  totals, wait_until,
+  clock, finish_day, granted_at, held_vents, open_after_monday, open_monday_evening,
+  play_into_friday, press_chart, see_the_evening, stars, minute_of, offer, open_day, open_monday,
+  open_monday_morning, totals, wait_until,
 }
 
 with test_tabs
@@ -116,4 +117,111 @@ test "beginning any day asks before it forgets the unfinished one" {
   expect clock(tab) == "8:00 am"
   tab.reload()
   expect offer(tab) == []
+}
+
+// All the evening's words, and some pixels of its chart and of each postcard.
+fn evening(tab: BrowserTab) -> (Text, List<test_tabs.TestColor>) {
+  wait(1s)
+  var colors = List.filled_by(20, i => tab.color_at(css("#timeline"), 80.0 + 50.0 * F64(i), 61.0))
+  for card in 0..tab.count(css(".postcard")) {
+    for x in [60.0, 180.0, 260.0] { colors.push(tab.color_at(css("#postcard-{card}"), x, 150.0)) }
+  }
+
+  (tab.screen(), colors)
+}
+
+test "a worse try, though it's later, costs neither the stars nor the kept evening" {
+  set_time_limit(4m)
+  tab = open_monday_evening()
+  best = evening(tab)
+  tab.click("Play it again")
+  tab.click("Open the park")
+  finish_day(tab)
+  expect tab.is_visible("Monday: 0 of 3 wishes granted")
+  tab.click(in_row("Pine Creek School", "Try this visit again"))
+  expect clock(tab) == "10:40 am"
+  tab.click("Hold Heron")
+  tab.click("Resume")
+  wait_until(tab, "11:43 am")
+  tab.click("Release Heron")
+  finish_day(tab)
+  expect tab.is_visible("Monday: 2 of 3 wishes granted")
+  expect granted_at(tab) == ["11:45 am.", "2:30 pm."]
+  expect tab.has_text(css(".log"), "10 eruptions threw 14,298 barrels")
+  tab.reload()
+  expect stars(tab, "monday") == "3 of 3 stars" and offer(tab) == []
+  expect tab.count("See the evening") == 1
+  see_the_evening(tab, "Monday")
+  expect evening(tab) == best
+}
+
+test "looking at a kept evening changes nothing, and each way out of it into a day asks" {
+  set_time_limit(120s)
+  tab = open_after_monday()
+  tab.store(:local, "day/monday", helpers.saved_monday([]))
+  play_into_friday(tab)
+  before = saved(tab)
+  tab.click("Choose a day")
+  see_the_evening(tab, "Monday")
+  retry = in_row("Pine Creek School", "Try this visit again")
+  decline(tab, ["Play it again", "On to Tuesday", retry, css("#timeline")])
+  tab.hide()
+  tab.show()
+  tab.click("Choose a day")
+  expect saved(tab) == before and offer(tab) == ["Continue Friday, 12:44 pm"]
+
+  see_the_evening(tab, "Monday")
+  press_chart(tab, "11:00 am")
+  tab.click("Forget it")
+  tab.reload()
+  expect offer(tab) == ["Continue Monday, 11:00 am"] and tab.count("See the evening") == 1
+}
+
+test "a day of open season comes back with its parties, and so does its evening" {
+  set_time_limit(4m)
+  tab = open_day(css(".season"))
+  opening = tab.screen()
+  tab.click("Open the park")
+  for key in ["a", "d", "d", "a"] {
+    tab.press(key)
+    wait(7500ms)
+  }
+
+  tab.click("Pause")
+  (stopped, shown) = (clock(tab), tab.texts(css("main")))
+  tab.click("Go back")
+  tab.click("Go back")
+  (time, earlier) = (clock(tab), tab.screen())
+  tab.reload()
+  tab.click("Continue Open season, {time}")
+  expect tab.screen() == earlier
+  tab.click("Go forward")
+  tab.click("Go forward")
+  expect tab.texts(css("main")) == shown and clock(tab) == stopped
+  tab.click("Resume")
+  finish_day(tab)
+  finished = evening(tab)
+  tab.reload()
+  see_the_evening(tab, "Open season")
+  expect evening(tab) == finished
+  tab.click("Play it again")
+  expect tab.screen() == opening
+}
+
+test "stars from before evenings were kept stay, and don't keep an evening out" {
+  set_time_limit(120s)
+  tab = open_tab("/")
+  tab.set_frame_rate(4)
+  tab.store(:local, "records", `{"best":{"tuesday":4}}`)
+  tab.store(:local, "muted", "true")
+  tab.reload()
+  expect stars(tab, "tuesday") == "4 of 4 stars" and tab.count("See the evening") == 0
+  tab.click(css(".tuesday"))
+  expect tab.attribute("Mute", "aria-pressed") == "true"
+  tab.click("Open the park")
+  finish_day(tab)
+  tab.reload()
+  expect stars(tab, "tuesday") == "4 of 4 stars"
+  see_the_evening(tab, "Tuesday")
+  expect tab.is_visible("Tuesday: 0 of 4 wishes granted")
 }

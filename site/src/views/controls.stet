@@ -50,7 +50,11 @@ action start_over() {
 fn may_start_over() -> Bool {
   if game.attempt.furthest() == 0 { return true }
   game.stand_by()
-  await dialog.confirm("Start the day over?", detail: "Today's eruptions will be forgotten.", accept: "Start over")
+  await dialog.confirm(
+    "Start the day over?",
+    detail: "Today's eruptions will be forgotten.",
+    accept: "Start over",
+  )
 }
 
 pub view Controls() {

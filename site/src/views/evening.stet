@@ -22,12 +22,17 @@ pub view Evening() {
       </hgroup>
       <div class="row">
         <button class="ghost" on.click={game.leave()}>"Choose a day"</button>
-        <button on.click={asking.begin(game.choice)}><Icon name={icons.rotate_ccw}/>"Play it again"</button>
+        <button on.click={asking.begin(game.choice)}>
+          <Icon name={icons.rotate_ccw}/>"Play it again"
+        </button>
         <Onward/>
       </div>
     </header>
     <Postcards/>
-    <Timeline follows_drags={false} on.choose={if value < game.day.now() { asking.return_to(value) }}/>
+    <Timeline
+      follows_drags={false}
+      on.choose={if value < game.day.now() { asking.return_to(value) }}
+    />
     <div class="papers">
       <div class="column"><Log/><Ledger basin={game.day.basin}/></div>
       <Eruptions/>

@@ -1,5 +1,8 @@
 import test_tabs { BrowserTab, css, open_blank_tab, wait }
-import ../helpers { clock, minute_of, wait_until }
+import ../helpers {
+  clock, held_vents, minute_of, open_after_monday, play_into_friday, see_the_evening, totals,
+  wait_until,
+}
 import ../rules/day { ticks_per_minute }
 import ../rules/progress { describe_wish, span }
 import ../rules/week { Plan, Weekday }
@@ -101,4 +104,27 @@ test "a party that has its wish keeps its countdown on a phone" {
   tab.press("d")
   wait_until(tab, "10:15 am")
   expect tab.is_visible("1 of 3 granted") and shows_party(tab, "Wren at 26 m", "Here for 35 min")
+}
+
+test "on a phone, Friday outlasts a reload, a declined Tuesday and a look at Monday's evening" {
+  set_time_limit(120s)
+  tab = open_after_monday()
+  tab.resize(phone_width, phone_height)
+  play_into_friday(tab)
+  tab.reload()
+  expect is_in_view(tab, "Continue Friday, 12:44 pm")
+    and not tab.overflows_horizontally(css("html"))
+  tab.click(css(".tuesday"))
+  tab.click("Cancel")
+  see_the_evening(tab, "Monday")
+  expect tab.is_visible("Monday: 3 of 3 wishes granted")
+  tab.click("Choose a day")
+  tab.click("Continue Friday, 12:44 pm")
+  wait(1s)
+  expect clock(tab) == "12:44 pm" and is_in_view(tab, "Resume") and held_vents(tab) == ["Heron"]
+  expect tab.texts(css(".heron .state")) == ["Ready for 43 m"]
+    and totals(tab) == ["15,180", "15,180"]
+  expect controls_out_of_view(tab) == []
+  expect shows_party(tab, "Heron at 38 m", "Here for 26 min")
+  expect shows_party(tab, "Both together", "Here for 36 min")
 }

@@ -67,6 +67,25 @@ li { margin: 0; }
   color: var(--faint);
 }
 
+/* Once any day has an evening, each theme goes under its title to leave room for the buttons. */
+ol:has(.see) li {
+  display: grid;
+  grid-template-columns: minmax(0, 1fr) 8.25rem;
+  align-items: center;
+  padding-inline-end: 0.6rem;
+}
+
+ol:has(.see) .day {
+  grid-template-columns: 1fr auto;
+  gap: 0;
+  padding-block: 0.3rem;
+  line-height: 1.25;
+}
+
+ol:has(.see) .day small { grid-area: 2 / 1 / auto / span 2; }
+
+.see { padding-inline: 0; }
+
 @media (max-width: 800px) {
   .week { grid-template: min(52dvh, 105vw) auto / minmax(0, 1fr); }
   .cover { order: 0; }

@@ -21,13 +21,16 @@ pub view Week() {
       if shelf.unfinished is some(day) { <ContinueButton choice={day.choice} now={day.now}/> }
       <BeginButton/>
       <ol aria-label="Days">
-        for weekday in Weekday.all { <li><DayButton weekday={weekday}/></li> }
+        for weekday in Weekday.all {
+          <li><DayButton weekday={weekday}/><EveningButton weekday={weekday}/></li>
+        }
         <li>
           <button class="plain day season" on.click={asking.begin(game.deal())}>
-            <b>"Open season"</b>
+            <b id={title_id(none)}>"Open season"</b>
             <small>"A new day every time"</small>
             <Icon name={icons.dices}/>
           </button>
+          <EveningButton weekday={none}/>
         </li>
       </ol>
     </div>
@@ -37,7 +40,7 @@ pub view Week() {
 view ContinueButton(choice: Choice, now: Int) {
   live plan = choice.plan()
 
-  <button class="primary begin" on.click={game.continue_day()}>
+  <button class="primary begin" on.click={game.open(:unfinished)}>
     <Icon name={icons.play}/>
     "Continue {@plan.title}, {@plan.clock(now)}"
   </button>
@@ -62,8 +65,23 @@ view DayButton(weekday: Weekday) {
   live plan = weekday.plan()
 
   <button class="plain day {weekday.name}" on.click={asking.begin(:weekday(weekday))}>
-    <b>{@plan.title}</b>
+    <b id={title_id(weekday)}>{@plan.title}</b>
     <small>{@plan.theme}</small>
     <Stars earned={records.best(weekday) else 0} out_of={@plan.tours.size}/>
   </button>
 }
+
+// With no weekday, this is for open season.
+view EveningButton(weekday: Weekday?) {
+  if shelf.day_in(:evening(weekday)) is not none {
+    <button
+      class="small see"
+      aria-describedby={title_id(weekday)}
+      on.click={game.open(:evening(weekday))}
+    >
+      "See the evening"
+    </button>
+  }
+}
+
+fn title_id(weekday: Weekday?) -> HtmlName { "title-{weekday?.name else "season"}" }

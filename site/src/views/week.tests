@@ -1,9 +1,7 @@
-import test_tabs { BrowserTab, css, open_tab, wait }
-import ../helpers { clock, finish_day, open_monday, wait_until }
+import test_tabs { css, open_tab, wait }
+import ../helpers { clock, finish_day, open_monday, stars, wait_until }
 
 with test_tabs
-
-fn stars(tab: BrowserTab, day: Str) -> Text? { tab.attribute(css(".{day} .stars"), "aria-label") }
 
 test "any day can be chosen, and keys do nothing until one is" {
   tab = open_tab("/")
@@ -66,7 +64,7 @@ test "saved text that's damaged is treated as no record" {
   expect stars(tab, "monday") == "0 of 3 stars" and tab.is_visible("Begin Monday")
 }
 
-test "open season deals a new day each time, and keeps no record" {
+test "open season deals a new day each time, and earns no stars" {
   set_time_limit(120s)
   tab = open_monday()
   tab.click("Choose a day")
