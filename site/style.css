@@ -42,3 +42,9 @@ body > .dark {
   color: var(--cream);
   background: var(--night);
 }
+
+/* Where there's a scene, a warning goes in its sky, clear of the buttons. */
+:root:has(.week) .toasts { --toasts-inset: 1rem 1rem auto auto; }
+:root:has(.play) .toasts { --toasts-inset: 11rem auto auto 1rem; }
+
+.toast { font-size: 0.85rem; }

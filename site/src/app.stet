@@ -1,4 +1,5 @@
 import widgets/dialog
+import widgets/toasts { ToastList }
 import widgets/tooltips { Tooltips }
 import ./draw/lettering { Lettering, PaintedLettering }
 import ./game
@@ -23,6 +24,7 @@ view Page() {
       :evening => <Evening/>
     }
     <dialog.ConfirmDialog/>
+    <ToastList/>
     <Tooltips/>
   </div>
 }

@@ -7,7 +7,10 @@ data Records { best: Map<Text, Size> = Map() }
 
 Records is Json
 
-live saved = storage.slot("records", Records {})
+live saved = storage.slot("records", Records {}, shows_notice: false)
+
+// The shelf has one warning for these and its days.
+pub live is_unsaved = @saved.has_failed
 
 // This is none if the day has never been finished.
 pub fn best(weekday: Weekday) -> Size? { @saved.value.best.get(weekday.name) }
