@@ -8,3 +8,5 @@ ul {
   margin: 0.25rem 0 0.75rem;
   padding-inline-start: 1.2rem;
 }
+
+h3 + p { margin-top: 0.25rem; }

@@ -38,6 +38,18 @@ pub view Help(on.close, children: view()) {
       "A party counts only what it's there to see. The dotted shapes on the chart are the ranger's "
       <Prose words="guess at the next 90 minutes, or up to closing, if your hand stays where it is."/>
     </p>
+    <h3>"Going back"</h3>
+    <p>
+      <Prose words="Go back and Go forward move the clock 15 minutes, or you can press or drag on the chart. "/>
+      "The day pauses, with your hand where it was then. What came later stays on the chart in gray "
+      "until you resume, which forgets it. In the evening, you can press the chart or try a missed "
+      "visit again. Going back costs no star, and a day counts when it reaches closing."
+    </p>
+    <h3>"Coming back"</h3>
+    <p>
+      "This browser keeps one unfinished day, the last that you played, for you to continue from the "
+      "first screen. You can also see each weekday's best evening there, and open season's latest."
+    </p>
     children()
     <footer><button class="primary" on.click={on.close()}>"Close"</button></footer>
   </dialog.Dialog>

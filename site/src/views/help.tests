@@ -17,3 +17,20 @@ test "How to play says of the geysers only what's proved or tested of them" {
   ]
   expect tab.has_text(css(".help"), "guess at the next 90 minutes, or up to closing, if your hand")
 }
+
+test "How to play explains going back and coming back, and lists their keys" {
+  tab = open_monday()
+  tab.click("How to play")
+  for words in [
+    "move the clock 15 minutes, or you can press or drag on the chart. The day pauses",
+    "until you resume, which forgets it",
+    "Going back costs no star",
+    "keeps one unfinished day",
+    "each weekday's best evening there, and open season's latest",
+  ] {
+    expect tab.has_text(css(".help"), words)
+  }
+
+  expect tab.texts(css(".shortcuts dt"))[2..4] == ["Go back", "Go forward"]
+  expect tab.texts(css(".shortcuts dd"))[2..4] == ["B", "N"]
+}
