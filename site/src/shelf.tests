@@ -112,7 +112,7 @@ test "beginning any day asks before it forgets the unfinished one" {
   tab.click("Choose a day")
   decline(tab, ["Begin Monday", css(".monday"), css(".tuesday"), css(".season")])
   tab.click(css(".tuesday"))
-  expect tab.has_text(question, "Monday is paused at 10:20 am")
+  expect tab.has_text(question, "Monday, 10:20 am, will be lost")
   tab.click("Forget it")
   expect clock(tab) == "8:00 am"
   tab.reload()

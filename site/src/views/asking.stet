@@ -20,9 +20,11 @@ fn make_room() -> Bool {
   shelf.read_again()
   day = shelf.unfinished else return true
   plan = day.choice.plan()
+
+  // The time comes early in the line, so that it never breaks.
   is_agreed = await dialog.confirm(
     "Forget your unfinished day?",
-    detail: "{plan.title} is paused at {plan.clock(day.now)}, and only one unfinished day is kept.",
+    detail: "{plan.title}, {plan.clock(day.now)}, will be lost, since only one unfinished day is kept.",
     accept: "Forget it",
   )
   if is_agreed { shelf.forget_unfinished(day) }

@@ -91,3 +91,9 @@ ol:has(.see) .day small { grid-area: 2 / 1 / auto / span 2; }
   .cover { order: 0; }
   .menu { padding: 1.25rem; }
 }
+
+@media (max-width: 385px) {
+  .begin { padding-inline: 0; font-size: 0.95rem; }
+  ol:has(.see) li { grid-template-columns: minmax(0, 1fr) 4.75rem; }
+  .see { height: auto; padding-block: 0.2rem; line-height: 1.15; white-space: normal; }
+}

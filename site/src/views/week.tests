@@ -1,5 +1,5 @@
 import test_tabs { css, open_tab, wait }
-import ../helpers { clock, finish_day, open_monday, stars, wait_until }
+import ../helpers { clock, finish_day, open_after_monday, open_monday, stars, wait_until }
 
 with test_tabs
 
@@ -76,4 +76,22 @@ test "open season deals a new day each time, and earns no stars" {
   tab.click("A new day")
   expect tab.count(css("aside .party")) >= 4 and tab.texts(css(".party")) != parties
   expect tab.stored(:local, "records") is none
+}
+
+test "in any window, Continue fits its button, and the stars stand clear of See the evening" {
+  tab = open_after_monday()
+  tab.store(:local, "day/unfinished", `{"choice":{"open_season":1},"holds":[null],"now":1}`)
+  tab.store(
+    :local,
+    "day/saturday",
+    `{"choice":{"weekday":"saturday"},"holds":[` + "null,".repeat(2399) + `null],"now":2400}`,
+  )
+  expect tab.is_visible("Continue Open season, 10:00 am") and tab.count("See the evening") == 2
+  for width in [320, 360, 390, 800, 1280] {
+    tab.resize(width, 750)
+    expect not tab.overflows_horizontally(css("html"))
+    expect not tab.overflows_horizontally(css(".begin.primary"))
+    stars_box = tab.bounding_box(css(".saturday .stars"))
+    expect stars_box.x + stars_box.width + 4.0 <= tab.bounding_boxes(css(".see"))[1].x
+  }
 }
