@@ -111,7 +111,9 @@ pub fn play_into_friday(tab: BrowserTab) {
 
 // What the page would save of a Monday with these holds, which is played to closing by default.
 pub fn saved_monday(holds: [Hold], minutes: Int = 360) -> Text {
-  write_day(KeptDay.of(:weekday(:monday), Attempt(play(Weekday.monday.plan(), holds, minutes: minutes))))
+  write_day(
+    KeptDay.of(:weekday(:monday), Attempt(play(Weekday.monday.plan(), holds, minutes: minutes)))
+  )
 }
 
 // The first screen, after a Monday on which every wish was granted.

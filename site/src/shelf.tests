@@ -393,3 +393,20 @@ test "beginning a day asks about an unfinished one that this tab never heard of"
   tab.click(css(".tuesday"))
   expect tab.is_visible(question)
 }
+
+test "a worse try doesn't cost the stars or the evening that the browser wouldn't save" {
+  set_time_limit(120s)
+  tab = continue_from(saved_monday([(:wren, 0, 72)], minutes: 355))
+  tab.set_storage_full(true)
+  tab.click("Resume")
+  wait(2s)
+  press_chart(tab, "9:00 am")
+  tab.set_storage_full(each(false, true))
+  tab.click("Open the park")
+  finish_day(tab)
+  expect tab.is_visible("Monday: 0 of 3 wishes granted")
+  tab.click("Choose a day")
+  expect stars(tab, "monday") == "3 of 3 stars"
+  see_the_evening(tab, "Monday")
+  expect tab.is_visible("Monday: 3 of 3 wishes granted")
+}
