@@ -41,6 +41,9 @@ pub fn KeptDay.of(choice: Choice, attempt: Attempt) -> KeptDay {
 
 // `plan` is that of the day's choice.
 pub fn KeptDay.reopen(self, plan: Plan) -> Attempt {
+  claim result.day.weather == plan.weather and result.day.length == plan.length
+  claim result.whole().holds == @holds and result.day.holds == @holds[..@now]
+
   var attempt = Attempt(Day.played(plan.weather, plan.length, @holds))
   attempt.go_to(@now)
   attempt
@@ -50,8 +53,9 @@ pub fn KeptDay.reopen(self, plan: Plan) -> Attempt {
 pub proof fn comes_back_the_same(choice: Choice, plan: Plan, attempt: Attempt) {
   require attempt.day.weather == plan.weather and attempt.day.length == plan.length
 
-  spec reopened = KeptDay.of(choice, attempt).reopen(plan)
-  claim reopened.day == attempt.day and reopened.whole() == attempt.whole()
+  claim if KeptDay.of(choice, attempt).reopen(plan) returns reopened {
+    reopened.day == attempt.day and reopened.whole() == attempt.whole()
+  }
 }
 
 pub fn KeptDay.granted(self) -> Size {
@@ -64,6 +68,8 @@ pub type Place = unfinished | evening(Weekday?)
 
 // This is none for a day that hasn't been played at all, or that runs past closing.
 pub fn KeptDay.place(self) -> Place? {
+  claim (result is not none) == (0 < @holds.size <= @choice.plan().length)
+
   length = @choice.length()
   if @holds.is_empty() or @holds.size > length { return none }
   if @now < length { Place.unfinished } else { Place.evening(@choice.day_of_week()) }

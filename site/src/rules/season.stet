@@ -49,6 +49,8 @@ pub fn open_season(seed: Int) -> Rehearsed {
 
   var dice = random.new(seed), best = rehearse(draft(edit dice))
   for _ in 1..most_tries {
+    invariant best.plan.length == season_length
+
     if best.plan.tours.size >= enough_parties { break }
     other = rehearse(draft(edit dice))
     if other.plan.tours.size > best.plan.tours.size { best = other }
@@ -58,6 +60,8 @@ pub fn open_season(seed: Int) -> Rehearsed {
 }
 
 fn draft(edit dice: random.Rng) -> Plan {
+  claim result.length == season_length
+
   weather = Weather {
     seed: dice.below(1_000_000),
     inflow: 10 + dice.below(12),
@@ -99,6 +103,8 @@ fn describe(weather: Weather) -> Text {
 }
 
 fn rehearse(plan: Plan) -> Rehearsed {
+  claim result.plan.length == plan.length
+
   var coached = Day(plan.weather, plan.length), idle = Day(plan.weather, plan.length)
   for tick in 0..plan.length {
     invariant coached.weather == plan.weather and coached.length == plan.length
