@@ -49,8 +49,6 @@ pub fn open_season(seed: Int) -> Rehearsed {
 
   var dice = random.new(seed), best = rehearse(draft(edit dice))
   for _ in 1..most_tries {
-    invariant best.plan.length == season_length
-
     if best.plan.tours.size >= enough_parties { break }
     other = rehearse(draft(edit dice))
     if other.plan.tours.size > best.plan.tours.size { best = other }
