@@ -59,6 +59,9 @@ It has these limits.
 
 - A day is kept as its holds and which day it was, and is played through again when it's opened. So a
   later change to the basin, a weekday's plan or the way open season is dealt would change kept days.
+- A browser has no lock on what it saves. If two tabs reach the same weekday's closing within a few
+  milliseconds of each other, one may miss the other's evening. A browser that's killed, and not
+  closed, can lose its last minute of saves.
 - A perfect day has little slack. Open season is rehearsed by a player who's never late, and the
   ranger's way, a second late, wins about half of its days outright. On Saturday, the one known
   solution wins about a third of the time if each move slips separately by up to two minutes.
@@ -110,6 +113,21 @@ overflows, and a day's totals stay in the tens of thousands.
   takes one step, with that tick's weather and the vent that's held, and the record gains that hold
   and the real plumes. Two days with the same weather and holds go alike. That the page passes on the
   vent that you're pressing is only tested.
+- **Going back leaves no trace.** The clock stops at opening and at the furthest moment played, and
+  moving it forgets nothing. The water and the record are then those of playing straight through with
+  the holds up to that moment, and one more tick leaves nothing of the later part. The hand that's
+  offered is on the vent that was held just before. Verdicts, the log and the postcards are worked out
+  from that record alone. That the buttons, the chart and the postcards ask for the right moment, and
+  that the page pauses and moves your hand, are only tested.
+- **A kept day comes back the same,** at the same moment and with the same later part, given the same
+  weather. Any day that's been played and doesn't pass closing reads back from its text. A text is
+  accepted only if it has been played, doesn't pass closing, and is unfinished or is that day's
+  evening, as its place requires. When days are saved and cleared, the questions and warnings, and
+  two tabs, are only tested.
+- **A worse try never costs a star or a weekday's evening.** Noting a result lowers no day's stars. Of
+  two evenings of a weekday, the one with more wishes granted is chosen, and the later in a tie, and in
+  open season the latest is. That the page compares with what the browser has at that moment is only
+  tested.
 - **A held vent never erupts,** and while its chamber is boiling and has water, it feeds its neighbor.
   An open one never does.
 - **Lifting one press never ends another, and lifting a long hold opens its vent,** even if a second
@@ -157,11 +175,13 @@ These are only tested.
 - Everything on the page. The tests play it in Chromium by mouse, touch and keys, interrupt and
   overlap presses, open the tooltips, and read back the gauges, lists, ledger and table. They also
   sample the pixels of the plumes, the visitors, the buses, the chart and the postcards. They measure
-  what's in view on a phone all through the seven days, and that figures stay on one line.
+  what's in view on a phone all through the seven days, and that figures stay on one line. They go
+  back, reload, play in two tabs at once, damage what's saved and fill the browser's storage.
 - The lettering on the canvases: the caves' temperatures, the wished and promised heights, the chart's
   hours and each photograph's time. The tests hear the words on their way to the canvas, and look at
   the pixels of just one cave's label and the chart's two names.
-- The page asks for the rumble, the hiss, the horn and the chime, and for none of them while it's muted.
+- The page asks for the rumble, the hiss, the horn and the chime, and for none of them while it's muted or
+  when the clock is moved.
 
 No test hears what the browser then plays, sees the table's colors, or checks the scenery, which
 includes a postcard's greeting and the signs for the spring and the creek. Nor can one send a key that
@@ -169,16 +189,21 @@ comes up under another name, as A does on a Mac once Option is down.
 
 ## The code
 
-- `site/src/rules/` is the basin, the tours, the week and the log, with no state or views.
+- `site/src/rules/` is the basin, the tours, the week, the log and going back, with no state or views.
 - `site/src/draw/` paints the canvases. The park is a function of the day's record, which is how a
   postcard can repaint any moment. Lettering goes through a port, so that a test can read it.
 - `site/src/game.stet` has the day that's being played, and `site/src/views/` has the screens.
+- `site/src/shelf.stet` keeps days in the browser, by the rules in `rules/kept.stet`, and
+  `records.stet` keeps the stars.
 - `site/src/sound.stet` decides what's heard, and plays it through the port in `speakers.stet`.
 
-The page uses Stet's look, icons, dialog, shortcuts, tooltips and data_table. It leaves out these.
+The page uses Stet's look, icons, dialog, shortcuts, tooltips, toasts and data_table. It leaves out
+these.
 
 - data_table for the ledger, which is eight fixed figures beside their bars, with nothing to sort.
 - shortcuts for holding a vent, since that needs to hear a key come up.
 - extra/gestures, which has no long press.
-- toasts, since a granted wish already shows in the scene and the list, and a toast would cover them.
+- toasts for a granted wish, which already shows in the scene and the list, where a toast would cover it.
+- extra/undo, which keeps a copy for each step. Any moment of a day can be played again from its holds.
+- storage's slots for kept days, which would take a declaration for each of the nine.
 - tabs and menus, since each screen shows everything at once.
