@@ -66,6 +66,23 @@ It has these limits.
   ranger's way, a second late, wins about half of its days outright. On Saturday, the one known
   solution wins about a third of the time if each move slips separately by up to two minutes.
 
+## How close a missed wish came
+
+A party that leaves without its wish gets one line that says what went wrong, unless it saw no plume
+at all. The same line is on its postcard, at the end of its entry in the log, and in the list of tours
+from the moment that it leaves. It's worked out from the day's record, so every kept evening has it.
+
+- **A tall plume** names the tallest eruption of that geyser, when it began and how far short it fell,
+  or says that the geyser didn't play.
+- **Both together** names the longest unbroken overlap, or says that they weren't up together.
+- **One, then the other** takes the geyser whose longest turn alone was the shorter, and Heron in a
+  tie. It names that turn if it was under three minutes, or says that there was none. If both had three
+  minutes, it names the first overlap after the first turn that lasted so long.
+- Otherwise the earlier wins a tie. Lengths are compared exactly, and then rounded down to be written.
+- The line tells only of the visit. An eruption, turn or overlap that's under way when the party
+  arrives begins then, and has only the height and length that the party saw. So its figures can differ
+  from those in the table of eruptions.
+
 ## Going back
 
 - **Go back** and **Go forward** move the clock 15 minutes, between opening and the furthest moment
