@@ -80,7 +80,7 @@ fn Wish.is_completed(self, seen: [Frame], at: Int) -> Bool {
   }
 }
 
-fn is_steady(sight: Sight, seen: [Frame], at: Int) -> Bool {
+pub fn is_steady(sight: Sight, seen: [Frame], at: Int) -> Bool {
   require at < seen.size
   claim result == has_lasted(sight, seen, at)
 
