@@ -2,7 +2,7 @@
 import ./day { Day, ticks_per_minute }
 import ./eruption { Eruption, eruptions }
 import ./geyser { Geyser }
-import ./progress { span, tallest }
+import ./progress { describe_miss, span, tallest }
 import ./tour { Tour }
 import ./week { Plan }
 import ./wish { Frame, Wish }
@@ -48,7 +48,9 @@ fn visit_entry(plan: Plan, tour: Tour, film: [Frame]) -> Entry {
     :saw_nothing => "Not a drop in {span(tour.leaves - tour.arrives)}."
   }
 
-  Entry { tick: tour.arrives, words: "{tour.name} came for {hope(tour.wish)}. {outcome}" }
+  var words = "{tour.name} came for {hope(tour.wish)}. {outcome}"
+  if describe_miss(plan, tour, film) is some(line) { words.add(" {line}") }
+  Entry { tick: tour.arrives, words }
 }
 
 fn hope(wish: Wish) -> Text {

@@ -13,10 +13,10 @@ test "a day when the spirit slept" {
   barrels = (ledger.erupted.heron + ledger.erupted.wren).with_commas()
   expect monday_log([]) == [
     "9:00 am: Opened the gate, with 3 parties in the book.",
-    "10:00 am: The Okafor family came for Wren at 26 m. Saw only Heron at 31 m and Wren at 20 m.",
+    "10:00 am: The Okafor family came for Wren at 26 m. Saw only Heron at 31 m and Wren at 20 m. Closest: Wren at 10:25 am, 20 m, which is 6 m short.",
     "10:06 am: Tallest of the day: Heron, 31 m.",
-    "11:40 am: Pine Creek School came for both together. Saw only Wren at 20 m.",
-    "1:40 pm: The Sketching Club came for one and then the other. Saw only Heron at 31 m and Wren at 20 m.",
+    "11:40 am: Pine Creek School came for both together. Saw only Wren at 20 m. They weren't up together.",
+    "1:40 pm: The Sketching Club came for one and then the other. Saw only Heron at 31 m and Wren at 20 m. They overlapped at 2:17 pm, between their turns.",
     "3:00 pm: Locked up. 11 eruptions threw {barrels} barrels, and 6 played to an empty boardwalk.",
   ]
 }

@@ -1,6 +1,7 @@
 // How a tour's visit is going, in words.
 import ./day { ticks_per_minute }
 import ./geyser { Geyser }
+import ./miss { miss_of }
 import ./tour { Tour }
 import ./week { Plan }
 import ./wish { Frame, Wish, has_played_alone }
@@ -59,11 +60,27 @@ pub fn describe_visit(plan: Plan, tour: Tour, film: [Frame]) -> Text {
   match standing_of(tour, film) {
     :expected => describe_countdown(tour, film.size)
     :watching => "{describe_countdown(tour, film.size)}. {so_far(tour.wish, tour.seen(film))}"
-    else => if tour.verdict(film) == :glimpsed {
-      "Left without their wish"
+    else => if describe_miss(plan, tour, film) is some(line) {
+      "Left without their wish. {line}"
     } else {
       "Left, and saw nothing"
     }
+  }
+}
+
+// How close a party came to the wish that it left without. The list, the log and its postcard all
+// give this line.
+pub fn describe_miss(plan: Plan, tour: Tour, film: [Frame]) -> Text? {
+  match try miss_of(tour, film) {
+    :too_low(geyser, began, meters, short_by) => "Closest: {geyser.title} at {plan.clock(tour.arrives + began)}, {meters} m, which is {short_by} m short."
+    :no_plume(geyser) => "{geyser.title} didn't play."
+    :brief_overlap(overlap) =>
+      "Closest: both at {plan.clock(tour.arrives + overlap.began)}, for {span(overlap.ticks)}."
+    :no_overlap => "They weren't up together."
+    :brief_turn(geyser, turn) => "Closest: {geyser.title} alone at {plan.clock(tour.arrives + turn.began)}, for {span(turn.ticks)}."
+    :no_turn(geyser) => "{geyser.title} didn't play alone."
+    :overlap_between_turns(began) =>
+      "They overlapped at {plan.clock(tour.arrives + began)}, between their turns."
   }
 }
 

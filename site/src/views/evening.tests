@@ -16,7 +16,9 @@ test "a day left alone ends with its log and its eruptions, and can be played ag
   expect tab.is_visible("Monday: 0 of 3 wishes granted")
   expect tab.texts(css(".log time"))
     == ["9:00 am", "10:00 am", "10:06 am", "11:40 am", "1:40 pm", "3:00 pm"]
-  expect tab.is_visible("Pine Creek School came for both together. Saw only Wren at 20 m.")
+  expect tab.is_visible(
+    "Pine Creek School came for both together. Saw only Wren at 20 m. They weren't up together."
+  )
 
   // The first three start at the ticks 194, 328 and 426, and last 69, 87 and 72, at five a minute.
   expect column(tab, 2)[..3] == ["9:38 am", "10:05 am", "10:25 am"]

@@ -66,6 +66,24 @@ test "a tall plume before the family comes doesn't count" {
   wait_until(tab, "9:51 am")
   expect tab.texts(css(".wren .state")) == ["Erupting, 26 m"]
   wait_until(tab, "10:51 am")
-  expect first_visit(tab) == "Left without their wish" and bubble(tab) == "none"
-  expect tab.is_visible("0 of 3 granted")
+
+  // That eruption had sunk to 16 m when they came.
+  expect first_visit(tab)
+    == "Left without their wish. Closest: Wren at 10:00 am, 16 m, which is 10 m short."
+  expect bubble(tab) == "none" and tab.is_visible("0 of 3 granted")
+}
+
+test "the list says how close a party came from the moment that it leaves, and not after going back" {
+  left = "Left without their wish. Closest: Wren at 10:25 am, 20 m, which is 6 m short."
+  tab = open_monday()
+  tab.click("Open the park")
+  wait_until(tab, "10:49 am")
+  expect first_visit(tab) == "Here for 1 min. Best so far: 20 m."
+  wait_until(tab, "10:50 am")
+  tab.click("Pause")
+  expect first_visit(tab) == left
+  tab.click("Go back")
+  expect first_visit(tab) == "Here for 15 min. Best so far: 20 m."
+  tab.click("Go forward")
+  expect first_visit(tab) == left
 }
