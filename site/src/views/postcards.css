@@ -43,6 +43,13 @@ p { margin: 0; }
 
 .message { font: italic 0.98rem / 1.4 var(--font-heading); }
 
+.closest {
+  margin-top: 0.4rem;
+  font-size: 0.9rem;
+  line-height: 1.3;
+  color: #a23b2e;
+}
+
 .sender {
   display: grid;
   font-size: 0.9rem;

@@ -6,7 +6,7 @@ import ../draw/photograph { draw_postcard }
 import ../game
 import ../rules/day { ticks_per_minute }
 import ../rules/postcard { message, photographs }
-import ../rules/progress { describe_wish }
+import ../rules/progress { describe_miss, describe_wish }
 import ../rules/tour { Tour }
 import ./asking
 import ./prose { Prose }
@@ -34,7 +34,12 @@ view Postcard(index: Int, tour: Tour) {
       on.mount={paint(element, tour)}
     ></canvas>
     <div class="back">
-      <p class="message"><Prose words={message(tour, game.day.film, @voice)}/></p>
+      <div>
+        <p class="message"><Prose words={message(tour, game.day.film, @voice)}/></p>
+        if describe_miss(game.plan, tour, game.day.film) is some(line) {
+          <p class="closest"><Prose words={line}/></p>
+        }
+      </div>
       <span class="stamp" class.granted={@is_granted}>
         <Icon name={if @is_granted { icons.star } else { icons.cloud }}/>
         if @is_granted { "Granted" } else { "Missed" }

@@ -1,6 +1,9 @@
-import test_tabs { BrowserTab, css, wait }
+import test_tabs { BrowserTab, css, open_blank_tab, wait }
 import ../draw/lettering { Lettering }
-import ../helpers { HeardLettering, finish_day, open_monday, open_monday_evening, wait_until }
+import ../helpers {
+  HeardLettering, finish_day, open_day, open_monday, open_monday_evening, press_chart, saved_monday,
+  see_the_evening, wait_until,
+}
 
 with test_tabs
 
@@ -129,4 +132,99 @@ test "on a postcard, a party's bus is in the picture, and not on its heads" {
 
   // The family's bus is seen through the last of Heron's steam, which changes its colors.
   expect has_bus(tab, school, 0, 190, -110) and has_bus(tab, club_first, -190, 0, -110)
+}
+
+// Each postcard's line about how close its wish came, which is empty if it has none.
+fn closest(tab: BrowserTab) -> List<Text> {
+  List.filled_by(tab.count(css(".postcard")), card => {
+    tab.texts(css(".postcard:nth-child({card + 1}) .closest")).join("")
+  })
+}
+
+fn log_of_visits(tab: BrowserTab) -> List<Text> {
+  tab.texts(css(".log time + span")).filter(words => words.contains(" came for "))
+}
+
+test "a missed wish has the same line on its postcard, in the log and in the list, and it fits a phone" {
+  set_time_limit(120s)
+  lines: List<Text> = [
+    "Closest: Wren at 10:25 am, 20 m, which is 6 m short.",
+    "They weren't up together.",
+    "They overlapped at 2:17 pm, between their turns.",
+  ]
+  tab = open_monday()
+  tab.click("Open the park")
+  finish_day(tab)
+  expect closest(tab) == lines
+  expect log_of_visits(tab)[0]
+    == "The Okafor family came for Wren at 26 m. Saw only Heron at 31 m and Wren at 20 m. {lines[0]}"
+  for party, entry in log_of_visits(tab) { expect entry.ends_with(" m. {lines[party]}") }
+
+  tab.resize(390, 750)
+  expect not tab.overflows_horizontally(css("html"))
+  expect tab.texts(css(".closest .figure")) == ["10:25 am,", "20 m,", "6 m", "2:17 pm,"]
+  for card in 1..=3 {
+    [back, words, line, sender] = [".back", ".message", ".closest", ".sender"].map(part => {
+      tab.bounding_box(css(".postcard:nth-child({card}) {part}"))
+    }) else panic("there are four parts")
+
+    expect words.y + words.height <= line.y and line.y + line.height <= sender.y
+    expect 0.0 <= back.x <= line.x + 2.0 and line.x + line.width <= back.x + back.width <= 390.0
+    expect not tab.overflows_horizontally(css(".postcard:nth-child({card}) .closest"))
+  }
+
+  tab.resize(1280, 800)
+  press_chart(tab, "2:50 pm")
+  expect tab.texts(css("aside .visit")) == lines.map(line => "Left without their wish. {line}")
+}
+
+test "the line is the same after a reload" {
+  set_time_limit(120s)
+  tab = open_monday()
+  tab.click("Open the park")
+  for (time, button) in [
+    ("10:40 am", "Hold Heron"), ("11:43 am", "Release Heron"), ("11:45 am", "Hold Wren"),
+    ("12:40 pm", "Release Wren"),
+  ] {
+    wait_until(tab, time)
+    tab.click(button)
+  }
+
+  finish_day(tab)
+  lines = closest(tab)
+  expect lines[1] == "Closest: both at 11:43 am, for 2 min."
+  tab.reload()
+  see_the_evening(tab, "Monday")
+  expect closest(tab) == lines
+}
+
+test "an evening that's already kept gets its lines, and a granted wish has none" {
+  kept = saved_monday([(:wren, 80, 115)])
+  tab = open_blank_tab()
+  tab.store(:local, "records", `{"best":{"monday":2}}`)
+  tab.store(:local, "day/monday", kept)
+  tab.visit("/")
+  see_the_evening(tab, "Monday")
+  expect tab.texts(css(".stamp")) == ["Missed", "Granted", "Granted"]
+  expect closest(tab) == ["Wren didn't play.", "", ""] and tab.count(css(".closest")) == 1
+  expect log_of_visits(tab) == [
+    "The Okafor family came for Wren at 26 m. Saw only Heron at 31 m. Wren didn't play.",
+    "Pine Creek School came for both together. Got it at 12:37 pm.",
+    "The Sketching Club came for one and then the other. Got it at 2:05 pm.",
+  ]
+  expect tab.stored(:local, "day/monday") == kept
+  expect tab.stored(:local, "records") == `{"best":{"monday":2}}`
+}
+
+test "a party that saw no plume has no line" {
+  set_time_limit(120s)
+  tab = open_day(css(".friday"))
+  tab.click("Open the park")
+  wait_until(tab, "12:50 pm")
+  tab.click("Hold Wren")
+  wait_until(tab, "1:20 pm")
+  expect tab.texts(css("aside .visit"))[1] == "Left, and saw nothing"
+  finish_day(tab)
+  expect closest(tab)[1] == ""
+  expect log_of_visits(tab)[1] == "The Garcia reunion came for both together. Not a drop in 40 min."
 }
