@@ -42,6 +42,8 @@ pub fn witnesses(tours: [Tour], eruption: Eruption) -> List<Tour> {
 }
 
 fn visit_entry(plan: Plan, tour: Tour, film: [Frame]) -> Entry {
+  claim if describe_miss(plan, tour, film) is some(line) { result.words.ends_with(line) }
+
   outcome = match tour.verdict(film) {
     :granted(tick) => "Got it at {plan.clock(tick)}."
     :glimpsed => "Saw only {describe_glimpse(tour.seen(film))}."

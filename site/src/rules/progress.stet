@@ -56,6 +56,10 @@ pub fn describe_wish(wish: Wish) -> Text {
 }
 
 pub fn describe_visit(plan: Plan, tour: Tour, film: [Frame]) -> Text {
+  claim if describe_miss(plan, tour, film) is some(line) {
+    result == "Left without their wish. {line}"
+  }
+
   if tour.verdict(film) is :granted(tick) { return "Granted at {plan.clock(tick)}" }
   match standing_of(tour, film) {
     :expected => describe_countdown(tour, film.size)
@@ -71,6 +75,8 @@ pub fn describe_visit(plan: Plan, tour: Tour, film: [Frame]) -> Text {
 // How close a party came to the wish that it left without. The list, the log and its postcard all
 // give this line.
 pub fn describe_miss(plan: Plan, tour: Tour, film: [Frame]) -> Text? {
+  claim (result is not none) == (film.size >= tour.leaves and tour.verdict(film) == :glimpsed)
+
   match try miss_of(tour, film) {
     :too_low(geyser, began, meters, short_by) => "Closest: {geyser.title} at {plan.clock(tour.arrives + began)}, {meters} m, which is {short_by} m short."
     :no_plume(geyser) => "{geyser.title} didn't play."
