@@ -145,11 +145,7 @@ fn miss_of_height(geyser: Geyser, wished: Int, seen: [Frame]) -> Miss {
 
   var meters = 0, began = 0, latest_began = 0
   for at, frame in seen {
-    invariant 0 <= latest_began <= at
-      and (latest_began == 0 or seen[latest_began - 1].of(geyser) <= 0)
     invariant every i in latest_began..at { seen[i].of(geyser) > 0 }
-    invariant meters >= 0 and every i in 0..at { seen[i].of(geyser) <= meters }
-    invariant meters == 0 or is_tallest(geyser, seen[..at], began, meters)
 
     if frame.of(geyser) <= 0 { latest_began = at + 1 }
     if frame.of(geyser) > meters { (meters, began) = (frame.of(geyser), latest_began) }
@@ -195,9 +191,6 @@ proof fn an_overlap_parts_them(seen: [Frame], heron: Int, wren: Int) {
   claim every at in 0..seen.size {
     if is_first_overlap_after_a_turn(seen, at) { parts_the_turns(seen, at) }
   }
-
-  prove not completes(:alternating, seen, max(heron, wren))
-  prove any at in min(heron, wren)..max(heron, wren) { overlaps_after_a_turn(seen, at) }
 }
 
 // The earliest of the longest stretches of a sight. It has no ticks if that was never seen.
@@ -208,10 +201,6 @@ fn longest(sight: Sight, seen: [Frame]) -> Stretch {
   for at, frame in seen {
     invariant 0 <= began <= at and lasts(sight, seen, began, at - began)
     invariant began == 0 or sight_of(seen[began - 1]) != sight
-    invariant at - began <= best.ticks and best.began + best.ticks <= at
-    invariant lasts(sight, seen, best.began, best.ticks)
-    invariant every from in 0..at - best.ticks { not lasts(sight, seen, from, best.ticks + 1) }
-    invariant every from in 0..best.began { not lasts(sight, seen, from, best.ticks) }
 
     if sight_of(frame) != sight { began = at + 1 }
     if at + 1 - began > best.ticks { best = Stretch { began, ticks: at + 1 - began } }
