@@ -167,6 +167,12 @@ overflows, and a day's totals stay in the tens of thousands.
   their order. A party that saw only some other plume has a picture of a plume. That's the choice of
   the moment. The painter is given the day's real plumes and the vents that were open then, and the
   painting itself is only tested.
+- **A missed wish's line is true of the visit.** A party has one exactly when it has left without its
+  wish and saw a plume. It's about the eruption, overlap or turn that the rules above choose, ties
+  included, and says that there was none only if the party saw none. It never names a moment outside
+  the visit, or a height or length that would have been enough, and nothing outside the visit changes
+  it. The party's words in the log and in the list end with that same line. Putting the moment and the
+  figures into words, and showing the line on the postcard, are only tested.
 - **A day of open season can be won.** One way of holding grants all of its wishes, and doing nothing
   grants none. That's so because each day is rehearsed as it's dealt, and other parties are dropped.
   That at least four are left is only tested, for thirty days.
@@ -189,6 +195,8 @@ These are only tested.
 - The ranger's coaching wins its two days. The dotted forecast is a guess from the average weather,
   and is meant to drift.
 - The words and figures of the log and the postcards, and that a turn is photographed at its tallest.
+- A missed wish's line and the table of eruptions split a visit into the same eruptions. That's tried
+  on generated visits, against a plain model of all of the line's rules.
 - Everything on the page. The tests play it in Chromium by mouse, touch and keys, interrupt and
   overlap presses, open the tooltips, and read back the gauges, lists, ledger and table. They also
   sample the pixels of the plumes, the visitors, the buses, the chart and the postcards. They measure
@@ -206,7 +214,8 @@ comes up under another name, as A does on a Mac once Option is down.
 
 ## The code
 
-- `site/src/rules/` is the basin, the tours, the week, the log and going back, with no state or views.
+- `site/src/rules/` is the basin, the tours and their near misses, the week, the log and going back,
+  with no state or views.
 - `site/src/draw/` paints the canvases. The park is a function of the day's record, which is how a
   postcard can repaint any moment. Lettering goes through a port, so that a test can read it.
 - `site/src/game.stet` has the day that's being played, and `site/src/views/` has the screens.
