@@ -60,8 +60,8 @@ It has these limits.
 - A day is kept as its holds and which day it was, and is played through again when it's opened. So a
   later change to the basin, a weekday's plan or the way open season is dealt would change kept days.
 - A browser has no lock on what it saves. If two tabs reach the same weekday's closing within a few
-  milliseconds of each other, one may miss the other's evening. A browser that's killed, and not
-  closed, can lose its last minute of saves.
+  milliseconds of each other, one may overwrite the other's evening and stars. A browser that's killed,
+  and not closed, can lose its last minute of saves.
 - A perfect day has little slack. Open season is rehearsed by a player who's never late, and the
   ranger's way, a second late, wins about half of its days outright. On Saturday, the one known
   solution wins about a third of the time if each move slips separately by up to two minutes.
@@ -115,67 +115,69 @@ from the moment that it leaves. It's worked out from the day's record, so every 
 
 ## The rules that it keeps
 
-These are proved, for any weather and any sequence of holds. The proofs assume that no number
+These are proved, for any weather and any sequence of holds. The park moves in ticks, five to a minute,
+and a day's record is the hold and the two plumes at each tick. The proofs assume that no number
 overflows, and a day's totals stay in the tens of thousands.
+
+The proofs cover the rules, and not the page around them. It's only tested that the page passes on
+what you press, saves and clears days when it should, and words and draws the answers rightly.
 
 - **All water is accounted for, in whole barrels.** The Kettle and each chamber hold just what they
   opened with, plus what came in, less what went out. The two sides of the ledger add up to the same
   total. There's a plume exactly when water leaves by that vent, and the creek gets just what the
   Kettle has no room for as the spring comes in.
 - **An eruption starts from heat and pressure.** A quiet geyser starts exactly when its vent is open
-  and its chamber has water, and has reached both its boiling point and its bursting pressure. How
-  heat and pressure build up, how pressure is reckoned, and how long an eruption lasts, are only
-  tested. So is how high it goes, except that it's never over 53 m.
-- **A day comes from its weather and your holds, and never from the tours.** At each tick the basin
-  takes one step, with that tick's weather and the vent that's held, and the record gains that hold
-  and the real plumes. Two days with the same weather and holds go alike. That the page passes on the
-  vent that you're pressing is only tested.
-- **Going back leaves no trace.** The clock stops at opening and at the furthest moment played, and
-  moving it forgets nothing. The water and the record are then those of playing straight through with
-  the holds up to that moment, and one more tick leaves nothing of the later part. The hand that's
-  offered is on the vent that was held just before. Verdicts, the log and the postcards are worked out
-  from that record alone. That the buttons, the chart and the postcards ask for the right moment, and
-  that the page pauses and moves your hand, are only tested.
-- **A kept day comes back the same,** at the same moment and with the same later part, given the same
-  weather. Any day that's been played and doesn't pass closing reads back from its text. A text is
-  accepted only if it has been played, doesn't pass closing, and is unfinished or is that day's
-  evening, as its place requires. When days are saved and cleared, the questions and warnings, and
-  two tabs, are only tested.
-- **A worse try never costs a star or a weekday's evening.** Noting a result lowers no day's stars. Of
-  two evenings of a weekday, the one with more wishes granted is chosen, and the later in a tie, and in
-  open season the latest is. That the page compares with what the browser has at that moment is only
-  tested.
+  and its chamber has water, and has reached both its boiling point and its bursting pressure. No plume
+  is over 53 m. How heat and pressure are worked out, and how long and high an eruption goes, are
+  otherwise only tested.
 - **A held vent never erupts,** and while its chamber is boiling and has water, it feeds its neighbor.
-  An open one never does.
-- **Lifting one press never ends another, and lifting a long hold opens its vent,** even if a second
-  press has just taken it over. That the page tells its keys and fingers apart is only tested.
-- **Each tick of an eruption takes heat from the Kettle and from the neighbor's chamber.** What that
-  comes to once the rock and the spring have had their turn is only tested.
-- **The height that's shown for a held geyser** is the tallest that it stands in the twelve ticks
-  after you let go, or until closing. That it goes no higher after those is only tested.
-- **The forecast covers the next 90 minutes, or up to closing.** It's what the basin would do in the
-  day's average weather, if your hand stayed where it is. Drawing it is only tested.
-- **The parties that a phone shows beside the scene** are just those that are present, or else the next
-  one due. Their words, and that they fit the window, are only tested.
+  An open one never feeds it.
+- **Each tick of an eruption takes heat from the Kettle and from the neighbor's chamber.** How much
+  cooler they are once the rock and the spring have acted too is only tested.
+- **A day comes from its weather and your holds, and never from the tours.** Two days with the same
+  weather and holds go alike, and the record has just the plumes that were really there.
 - **Visitors credit only what they're there for.** Change anything before a party arrives or after it
   leaves, and its verdict, its message and the moments that it photographs are the same. A wish is
   granted exactly when what the party saw meets it, at the first such moment, and stays granted. An
-  eruption's witnesses are just the parties that were there for part of it. Splitting the record into
+  eruption is seen by just the parties that were there for any part of it. Splitting the record into
   eruptions is only tested.
-- **A photograph is taken during the visit, and bears out the verdict.** It shows the wished-for plume
-  at the tallest that the party saw, or both together, or the two turns that granted the wish, in
-  their order. A party that saw only some other plume has a picture of a plume. That's the choice of
-  the moment. The painter is given the day's real plumes and the vents that were open then, and the
-  painting itself is only tested.
+- **A photograph's moment is in the visit, and bears out the verdict.** For a granted wish, it's when
+  the wished-for plume was at the tallest that the party saw, or when both were up, or one moment from
+  each of the two turns, in order. For a missed wish, it has a plume if the party saw any, though that
+  needn't be the one that its line names. That the picture is painted of that moment is only tested.
 - **A missed wish's line is true of the visit.** A party has one exactly when it has left without its
   wish and saw a plume. It's about the eruption, overlap or turn that the rules above choose, ties
-  included, and says that there was none only if the party saw none. It never names a moment outside
+  included, and says that there was none only if the party saw none. It's never about a moment outside
   the visit, or a height or length that would have been enough, and nothing outside the visit changes
-  it. The party's words in the log and in the list end with that same line. Putting the moment and the
-  figures into words, and showing the line on the postcard, are only tested.
+  it. The log and the list give the party the same line. Writing the geyser, the time and the figures
+  into the sentence, and that the postcard has it too, are only tested.
+- **Going back leaves no trace.** The clock stops at opening and at the furthest moment played, and
+  moving it forgets nothing. The water and the record are then just what playing straight through to
+  that moment gives, and your hand goes to the vent that was held just before. Playing on leaves
+  nothing of the later part. Verdicts, the log and the postcards come from the day as it then stands.
+- **A kept day comes back the same,** at the same moment and with the same later part, given the same
+  weather. Any day that you've played can be read back from what's saved of it. One that's empty, runs
+  past closing, or is saved as the wrong day's evening is refused, and so is an unfinished day that's
+  saved as an evening, or the reverse. That a day of open season is dealt the same weather and parties
+  again is only tested.
+- **A worse try never costs a star or a weekday's evening.** Recording a result lowers no day's stars.
+  Of two evenings of a weekday, the one with more wishes granted is kept, and the later in a tie. Open
+  season keeps its latest, even if that's worse. Counting the granted wishes, and comparing with what
+  the browser really has, are only tested. Stars can still be lost if what's saved of them is damaged,
+  which the page doesn't report, or if two tabs reach closing at the same instant.
+- **Lifting one press never ends another, and a long hold never sticks.** Lifting a long hold opens its
+  vent. If a second press on that vent has taken it over, lifting the second opens it, however brief
+  that was.
+- **The height that's shown for a held geyser** is the tallest that it stands in the twelve ticks
+  (nearly two and a half minutes) after you let go and leave both vents open, or until closing. That it
+  goes no higher later is only tested.
+- **The forecast covers the next 90 minutes, or up to closing.** It's what the basin would do in the
+  day's average weather, if your hand stayed where it is.
+- **The parties that a phone shows beside the scene** are just those that are present, or else the next
+  one due.
 - **A day of open season can be won.** One way of holding grants all of its wishes, and doing nothing
-  grants none. That's so because each day is rehearsed as it's dealt, and other parties are dropped.
-  That at least four are left is only tested, for thirty days.
+  grants none. That's so because each day is rehearsed as it's dealt, and any party that doesn't fit is
+  dropped. That at least four are left is only tested, for thirty days.
 
 These are only tested.
 
