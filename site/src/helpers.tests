@@ -127,6 +127,17 @@ pub fn open_after_monday() -> BrowserTab {
   tab
 }
 
+// The first screen on a phone, where these days have been saved under these keys.
+pub fn open_phone(saved: [(Str, Str)]) -> BrowserTab {
+  tab = open_blank_tab()
+  tab.add_touch_screen()
+  for (key, text) in saved { tab.store(:local, key, text) }
+  tab.visit("/")
+  tab.resize(390, 750)
+  tab.set_frame_rate(4)
+  tab
+}
+
 pub fn totals(tab: BrowserTab) -> List<Text> { tab.texts(css(".ledger .total")) }
 
 pub fn held_vents(tab: BrowserTab) -> List<Text> { tab.texts(css(".vent:has(.held) h2")) }

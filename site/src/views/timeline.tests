@@ -2,7 +2,7 @@ import test_tabs { BrowserTab, TestColor, css, wait }
 import ../draw/lettering { Lettering }
 import ../helpers {
   HeardLettering, chart_x, clock, has_mark, held_vents, open_day, open_monday, open_monday_morning,
-  press_chart, read_labels, wait_until,
+  offer, open_phone, press_chart, read_labels, saved_monday, wait_until,
 }
 import ../rules/geyser { Geyser }
 import ../rules/helpers as rules
@@ -161,7 +161,6 @@ expect [0.0, 60.0, 60.9, 61.1, 204.0, 900.0].map(x => tick_under(x, 798.0, 1800)
 test "a finger moves the clock by a tap or a sideways drag, and not by scrolling" {
   tab = open_monday_morning()
   tab.resize(390, 750)
-  chart = css("#timeline")
   tab.finger_down(chart, chart_x(tab, "9:30 am"), 80.0)
   tab.finger_move(chart, chart_x(tab, "9:30 am") + 10.0, 10.0)
   tab.finger_up()
@@ -172,6 +171,87 @@ test "a finger moves the clock by a tap or a sideways drag, and not by scrolling
   tab.finger_down(chart, chart_x(tab, "9:30 am"), 50.0)
   tab.finger_move(chart, chart_x(tab, "10:15 am"), 50.0)
   expect clock(tab) == "10:15 am"
+}
+
+const chart = css("#timeline")
+
+// A phone on which Wren was held until 10:12 am, and Monday is paused at 12:50 pm.
+fn open_monday_noon() -> BrowserTab {
+  tab = open_phone([("day/unfinished", saved_monday([(Geyser.wren, 0, 72)], minutes: 230))])
+  tab.click("Continue Monday, 12:50 pm")
+  tab
+}
+
+// Brings the chart into view, with room to scroll either way.
+fn scroll_to_chart(tab: BrowserTab) {
+  tab.scroll_by(css(".vent.wren h2"), 0.0, tab.bounding_box(chart).y - 520.0)
+  wait(1s)
+}
+
+// A thumb's arc, which drifts sideways before it goes up or down.
+fn scroll_from(tab: BrowserTab, x: F64, drift: F64, rise: F64) {
+  top = tab.bounding_box(chart).y
+  tab.finger_down(chart, x, 50.0)
+  tab.finger_move(chart, x + drift / 2.0, 48.0)
+  tab.finger_move(chart, x + drift, 44.0)
+  tab.finger_move(chart, x + drift, 44.0 - rise)
+  tab.finger_up()
+  expect (tab.bounding_box(chart).y - top).abs() > 20.0
+}
+
+fn pinch_at(tab: BrowserTab, x: F64) {
+  tab.finger_down(chart, x - 20.0, 50.0)
+  tab.finger_down(chart, x + 20.0, 50.0, finger: 2)
+  for reach in [30.0, 50.0, 80.0] {
+    tab.finger_move(chart, x + reach, 50.0, finger: 2)
+    tab.finger_move(chart, x - reach, 50.0)
+  }
+
+  tab.finger_up()
+  tab.finger_up(finger: 2)
+}
+
+test "a scroll from the chart that begins sideways only scrolls" {
+  set_time_limit(120s)
+  tab = open_monday_noon()
+  for drift in [10.0, 9.0, 12.0, -9.0, -12.0] {
+    scroll_to_chart(tab)
+    scroll_from(tab, chart_x(tab, "11:00 am"), drift, 115.0)
+    expect clock(tab) == "12:50 pm" and tab.is_visible("2 of 3 granted")
+    expect tab.is_disabled("Go forward")
+  }
+
+  tab.reload()
+  expect offer(tab) == ["Continue Monday, 12:50 pm"]
+}
+
+test "a pinch on the chart leaves the clock, the hand and the later part" {
+  tab = open_monday_noon()
+  tab.tap("Go back")
+  tab.tap("Hold Heron")
+  scroll_to_chart(tab)
+  pinch_at(tab, chart_x(tab, "11:00 am"))
+  expect clock(tab) == "12:35 pm" and held_vents(tab) == ["Heron"]
+  tab.click("Go forward")
+  expect clock(tab) == "12:50 pm"
+}
+
+test "the clock follows one finger, and stays where it's lifted, in the saved day too" {
+  tab = open_monday_noon()
+  scroll_to_chart(tab)
+  tab.finger_down(chart, chart_x(tab, "11:00 am"), 50.0)
+  tab.finger_up()
+  expect clock(tab) == "11:00 am"
+  tab.finger_down(chart, chart_x(tab, "11:00 am"), 50.0)
+  for time in ["10:30 am", "10:05 am"] {
+    tab.finger_move(chart, chart_x(tab, time), 50.0)
+    expect clock(tab) == time
+  }
+
+  tab.finger_up()
+  expect clock(tab) == "10:05 am" and held_vents(tab) == ["Wren"]
+  tab.reload()
+  expect offer(tab) == ["Continue Monday, 10:05 am"]
 }
 
 fn is_gray(color: TestColor) -> Bool { 80 < color.r < 140 and (color.r - color.b).abs() < 12 }
