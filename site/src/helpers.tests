@@ -128,14 +128,19 @@ pub fn open_after_monday() -> BrowserTab {
 }
 
 // The first screen on a phone, where these days have been saved under these keys.
-pub fn open_phone(saved: [(Str, Str)]) -> BrowserTab {
+pub fn open_phone(days: [(Str, Str)]) -> BrowserTab {
   tab = open_blank_tab()
   tab.add_touch_screen()
-  for (key, text) in saved { tab.store(:local, key, text) }
+  for (key, text) in days { tab.store(:local, key, text) }
   tab.visit("/")
   tab.resize(390, 750)
   tab.set_frame_rate(4)
   tab
+}
+
+// All that the browser has saved.
+pub fn saved(tab: BrowserTab) -> List<Text> {
+  tab.stored_keys(:local).map(key => "{key} {tab.stored(:local, key) else ""}")
 }
 
 pub fn totals(tab: BrowserTab) -> List<Text> { tab.texts(css(".ledger .total")) }

@@ -2,7 +2,7 @@ import test_tabs { BrowserTab, css, in_row, open_tab, role, wait }
 import ./helpers {
   clock, finish_day, granted_at, saved_monday, held_vents, open_after_monday, open_monday_evening,
   play_into_friday, press_chart, see_the_evening, stars, minute_of, offer, open_day, open_monday,
-  open_monday_morning, totals, wait_until,
+  open_monday_morning, saved, totals, wait_until,
 }
 
 with test_tabs
@@ -29,9 +29,9 @@ test "a running day is never saved more than five minutes behind, even at fast f
     wait(250ms)
 
     // This is what would be left if the page were killed, with no chance to save.
-    saved =
+    left =
       read_day(:unfinished, tab.stored(:local, "day/unfinished") else "") else panic("it's saved")
-    expect 0 <= minute_of(clock(tab)) - (9 * 60 + saved.now / 5) <= 5
+    expect 0 <= minute_of(clock(tab)) - (9 * 60 + left.now / 5) <= 5
   }
 }
 
@@ -91,10 +91,6 @@ test "starting over or reaching closing clears the unfinished day" {
 }
 
 const question = role(:dialog, "Forget your unfinished day?")
-
-fn saved(tab: BrowserTab) -> List<Text> {
-  tab.stored_keys(:local).map(key => "{key} {tab.stored(:local, key) else ""}")
-}
 
 // Each of these asks, and declining changes nothing.
 fn decline(tab: BrowserTab, targets: [Str]) {

@@ -2,7 +2,7 @@ import test_tabs { BrowserTab, TestColor, css, wait }
 import ../draw/lettering { Lettering }
 import ../helpers {
   HeardLettering, chart_x, clock, has_mark, held_vents, open_day, open_monday, open_monday_morning,
-  offer, open_phone, press_chart, read_labels, saved_monday, wait_until,
+  offer, open_phone, press_chart, read_labels, saved, saved_monday, wait_until,
 }
 import ../rules/geyser { Geyser }
 import ../rules/helpers as rules
@@ -194,7 +194,7 @@ fn scroll_from(tab: BrowserTab, x: F64, drift: F64, rise: F64) {
   tab.finger_down(chart, x, 50.0)
   tab.finger_move(chart, x + drift / 2.0, 48.0)
   tab.finger_move(chart, x + drift, 44.0)
-  tab.finger_move(chart, x + drift, 44.0 - rise)
+  for part in [0.2, 1.0] { tab.finger_move(chart, x + drift, 44.0 - rise * part) }
   tab.finger_up()
   expect (tab.bounding_box(chart).y - top).abs() > 20.0
 }
@@ -252,6 +252,80 @@ test "the clock follows one finger, and stays where it's lifted, in the saved da
   expect clock(tab) == "10:05 am" and held_vents(tab) == ["Wren"]
   tab.reload()
   expect offer(tab) == ["Continue Monday, 10:05 am"]
+}
+
+// What becomes of a touch that isn't a tap or a one-finger drag. In `joined`, a second finger comes
+// down on the chart, and the one that's `last` goes on alone.
+type Stray = scrolled(rise: F64) | joined(last: Int) | pinched_from_below | interrupted
+
+fn touch_astray(tab: BrowserTab, x: F64, drift: F64, stray: Stray) {
+  scroll_to_chart(tab)
+  if stray is :scrolled(rise) { return scroll_from(tab, x, drift, rise) }
+  tab.finger_down(chart, x, 50.0)
+  tab.finger_move(chart, x + drift, 50.0)
+  match stray {
+    :joined(last) => {
+      tab.finger_down(chart, 150.0, 50.0, finger: 2)
+      tab.finger_up(finger: 3 - last)
+      tab.finger_move(chart, 90.0, 50.0, finger: last)
+      tab.finger_up(finger: last)
+    }
+    :pinched_from_below => {
+      tab.finger_down(css("aside"), x - 20.0, 20.0, finger: 2)
+      tab.finger_move(css("aside"), x - 90.0, 110.0, finger: 2)
+      tab.finger_up()
+      tab.finger_up(finger: 2)
+    }
+    else => tab.cancel_touch()
+  }
+}
+
+fn expect_no_stray_touch_changes(tab: BrowserTab) {
+  before = (tab.screen(), saved(tab))
+
+  // From 2:55 pm, a drift to the right reaches closing.
+  for (time, drift) in [("2:55 pm", 10.0), ("12:00 pm", -60.0)] {
+    for stray in [
+      Stray.scrolled(115.0), :scrolled(-115.0), :joined(1), :joined(2), :pinched_from_below,
+      :interrupted,
+    ] {
+      // The page doesn't scroll for a finger that has gone far sideways.
+      if stray is :scrolled(_) and drift.abs() > 12.0 { continue }
+      touch_astray(tab, chart_x(tab, time), drift, stray)
+      expect (tab.screen(), saved(tab)) == before
+    }
+  }
+}
+
+test "no touch that scrolls, zooms or is joined moves the clock or a tapped hand" {
+  set_time_limit(4m)
+  tab = open_monday_noon()
+  tab.press("b")
+  tab.press("a")
+  expect_no_stray_touch_changes(tab)
+  tab.press("n")
+  expect clock(tab) == "12:50 pm" and tab.is_disabled("Go forward")
+}
+
+// Monday, gone back into from its evening, so that the later part reaches closing.
+fn return_to_monday() -> BrowserTab {
+  tab = open_phone([("day/monday", saved_monday([(Geyser.wren, 0, 72)]))])
+  tab.click("See the evening")
+  press_chart(tab, "2:30 pm")
+  tab
+}
+
+test "nor does one close the park, end a key's hold or disturb the day that another tab saved" {
+  set_time_limit(4m)
+  tab = return_to_monday()
+  tab.key_down("d")
+  tab.store(:local, "day/unfinished", saved_monday([], minutes: 30))
+  expect_no_stray_touch_changes(tab)
+  tab.key_up("d")
+  expect held_vents(tab) == []
+  tab.press("n")
+  tab.press("n")
+  expect tab.is_visible("Monday: 3 of 3 wishes granted")
 }
 
 fn is_gray(color: TestColor) -> Bool { 80 < color.r < 140 and (color.r - color.b).abs() < 12 }
