@@ -87,7 +87,11 @@ from the moment that it leaves. It's worked out from the day's record, so every 
 
 - **Go back** and **Go forward** move the clock 15 minutes, between opening and the furthest moment
   played. Pressing or dragging on the chart goes to the nearest whole minute, within the same limits.
-  A finger that scrolls the page from the chart moves nothing.
+- A touch that ends up scrolling or zooming the page, that another finger joins on the chart, or that's
+  interrupted, leaves the clock, the hand, the later part and the saved day as they were. It may leave a
+  running day paused. So the clock follows a finger, but the move is only saved when the finger lifts,
+  and only then does a drag to closing show the evening. Resuming meanwhile goes on from where it is.
+- A finger that has gone over 16 px sideways is dragging. Until then it can turn and scroll the page.
 - Moving pauses the day, with no horn or chime, and everything is as it was at that moment. Your hand
   is on the vent that was held just before it, as if you'd tapped it.
 - The later part of the day stays on the chart, faded, until you resume, which forgets it.

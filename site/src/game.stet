@@ -40,6 +40,12 @@ var partial_tick = 0.0
 // The day as this tab last saved or opened it.
 var last_kept: KeptDay? = none
 
+// Where things stood before a finger on the chart began to move the clock. Moving forgets nothing,
+// so this is all that it takes to put the day back.
+data Bookmark { now: Int, grip: Grip, partial_tick: F64 }
+
+var before_drag: Bookmark? = none
+
 pub live day = @attempt.day
 pub live held = @grip.held()
 pub live granted = @plan.granted(@day.film)
@@ -77,7 +83,33 @@ pub fn go_to(tick: Int) {
   from = @day.now()
   @attempt.go_to(tick)
   rest_hand()
-  if @day.is_over() { close_park() } else if @day.now() != from { keep_day() }
+  arrive_from(from)
+}
+
+fn arrive_from(tick: Int) {
+  if @day.is_over() { close_park() } else if @day.now() != tick { keep_day() }
+}
+
+// A finger may yet turn out to be scrolling or zooming. So until `finish_drag`, the move isn't
+// saved, and doesn't close the park.
+pub fn drag_to(tick: Int) {
+  if @is_running { pause_or_resume() }
+  if @before_drag is none {
+    @before_drag = Bookmark { now: @day.now(), grip: @grip, partial_tick: @partial_tick }
+  }
+
+  @attempt.go_to(tick)
+  rest_hand()
+}
+
+pub fn finish_drag() {
+  if @before_drag.take() is some(before) { arrive_from(before.now) }
+}
+
+pub fn undo_drag() {
+  before = @before_drag.take() else return
+  @attempt.go_to(before.now)
+  (@grip, @partial_tick) = (before.grip, before.partial_tick)
 }
 
 fn rest_hand() {
@@ -98,10 +130,12 @@ pub fn stand_by() {
   // A paused day has been saved already, and another tab may have played since.
   if @is_running { keep_day() }
   @is_running = false
-  @grip = @grip.interrupt()
+  end_press(hand => hand.interrupt())
 }
 
 fn keep_day() {
+  // Resuming, or any other move that's saved, goes on from where a finger has dragged the clock.
+  @before_drag = none
   kept = KeptDay.of(@choice, @attempt)
   if kept.place() != :unfinished { return forget_day() }
   shelf.keep_unfinished(kept)
@@ -136,7 +170,7 @@ pub fn leave() {
 }
 
 fn show(next: Screen) {
-  @screen = next
+  (@screen, @before_drag) = (next, none)
   window.scroll_to(0, 0)
 }
 
@@ -161,11 +195,17 @@ pub fn press_pointer(geyser: Geyser, event: PointerEvent) {
   }
 }
 
-pub fn lift_pointer(event: PointerEvent) {
-  @grip = @grip.lift(:pointer(event.id), event.time_stamp)
+// A press that ends during a drag mustn't come back if the drag is undone.
+fn end_press(end: fn(Grip) -> Grip) {
+  @grip = end(@grip)
+  if edit @before_drag is some(before) { before.grip = end(before.grip) }
 }
 
-pub fn cancel_pointer(event: PointerEvent) { @grip = @grip.cancel(:pointer(event.id)) }
+pub fn lift_pointer(event: PointerEvent) {
+  end_press(hand => hand.lift(:pointer(event.id), event.time_stamp))
+}
+
+pub fn cancel_pointer(event: PointerEvent) { end_press(hand => hand.cancel(:pointer(event.id))) }
 
 pub fn press_key(event: KeyEvent) {
   geyser = vent_of_key(event.key.lower_ascii()) else return
@@ -176,7 +216,9 @@ pub fn press_key(event: KeyEvent) {
   }
 }
 
-pub fn lift_key(event: KeyEvent) { @grip = @grip.lift(:keyboard(event.code), event.time_stamp) }
+pub fn lift_key(event: KeyEvent) {
+  end_press(hand => hand.lift(:keyboard(event.code), event.time_stamp))
+}
 
 table vent_of_key(name: Str) -> Geyser? {
   "a" or "arrowleft"  => Geyser.heron

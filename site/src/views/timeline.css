@@ -1,7 +1,7 @@
 div {
   margin-top: 0.35rem;
   cursor: pointer;
-  touch-action: pan-y pinch-zoom;
+  touch-action: manipulation;
   user-select: none;
 }
 

@@ -328,6 +328,54 @@ test "nor does one close the park, end a key's hold or disturb the day that anot
   expect tab.is_visible("Monday: 3 of 3 wishes granted")
 }
 
+test "a running day that's scrolled from the chart stops where it was, and is saved there" {
+  set_time_limit(120s)
+  tab = open_monday_noon()
+  scroll_to_chart(tab)
+  tab.press("p")
+  wait_until(tab, "12:53 pm")
+  scroll_from(tab, chart_x(tab, "11:00 am"), 10.0, 115.0)
+  expect clock(tab) == "12:53 pm"
+  tab.reload()
+  expect offer(tab) == ["Continue Monday, 12:53 pm"]
+}
+
+test "a hold that ends during a drag doesn't come back when the drag is undone" {
+  tab = open_monday_noon()
+  scroll_to_chart(tab)
+  tab.key_down("a")
+  wait(1s)
+  tab.finger_down(chart, chart_x(tab, "11:00 am"), 50.0)
+  tab.finger_move(chart, chart_x(tab, "10:05 am"), 50.0)
+  tab.key_up("a")
+  tab.cancel_touch()
+  expect clock(tab) == "12:50 pm" and held_vents(tab) == []
+}
+
+test "a drag may wander up or down, or have a finger on a vent beside it" {
+  set_time_limit(120s)
+  tab = open_monday_noon()
+  scroll_to_chart(tab)
+  if each(false, true) { tab.finger_down("Hold Heron", 40.0, 20.0, finger: 2) }
+  tab.finger_down(chart, chart_x(tab, "11:00 am"), 50.0)
+  tab.finger_move(chart, chart_x(tab, "10:05 am"), 50.0)
+  tab.finger_move(chart, chart_x(tab, "10:55 am"), -60.0)
+  tab.finger_up()
+  expect clock(tab) == "10:55 am"
+}
+
+test "a drag to closing shows the evening when the finger lifts" {
+  tab = return_to_monday()
+  scroll_to_chart(tab)
+  tab.finger_down(chart, chart_x(tab, "2:00 pm"), 50.0)
+  tab.finger_move(chart, chart_x(tab, "3:05 pm"), 50.0)
+  expect clock(tab) == "3:00 pm"
+  tab.finger_up()
+  expect tab.is_visible("Monday: 3 of 3 wishes granted")
+  tab.reload()
+  expect offer(tab) == []
+}
+
 fn is_gray(color: TestColor) -> Bool { 80 < color.r < 140 and (color.r - color.b).abs() < 12 }
 
 test "the later part is charted in gray, apart from the forecast, until the day resumes" {
