@@ -4,8 +4,7 @@ import ./draw/lettering { Lettering }
 import ./rules/attempt { Attempt }
 import ./rules/geyser { Geyser }
 import ./rules/helpers { Hold, play }
-import ./rules/kept { KeptDay, write_day }
-import ./rules/week { Weekday }
+import ./rules/kept { Choice, KeptDay, write_day }
 
 pub fn open_monday() -> BrowserTab { open_day("Begin Monday") }
 
@@ -111,9 +110,11 @@ pub fn play_into_friday(tab: BrowserTab) {
 
 // What the page would save of a Monday with these holds, which is played to closing by default.
 pub fn saved_monday(holds: [Hold], minutes: Int = 360) -> Text {
-  write_day(
-    KeptDay.of(:weekday(:monday), Attempt(play(Weekday.monday.plan(), holds, minutes: minutes)))
-  )
+  saved_day(:weekday(:monday), holds, minutes)
+}
+
+pub fn saved_day(choice: Choice, holds: [Hold], minutes: Int) -> Text {
+  write_day(KeptDay.of(choice, Attempt(play(choice.plan(), holds, minutes: minutes))))
 }
 
 // The first screen, after a Monday on which every wish was granted.

@@ -2,7 +2,7 @@ import test_tabs { BrowserTab, css, in_row, open_tab, role, wait }
 import ./helpers {
   clock, finish_day, granted_at, saved_monday, held_vents, open_after_monday, open_monday_evening,
   play_into_friday, press_chart, see_the_evening, stars, minute_of, offer, open_day, open_monday,
-  open_monday_morning, saved, totals, wait_until,
+  open_monday_morning, saved, saved_day, totals, wait_until,
 }
 
 with test_tabs
@@ -405,4 +405,33 @@ test "a worse try doesn't cost the stars or the evening that the browser wouldn'
   expect stars(tab, "monday") == "3 of 3 stars"
   see_the_evening(tab, "Monday")
   expect tab.is_visible("Monday: 3 of 3 wishes granted")
+}
+
+test "a worse try at a day of open season spares its evening, and a new day replaces it" {
+  set_time_limit(4m)
+  tab = continue_from(saved_day(:open_season(1), [(:wren, 0, 100)], 475))
+  tab.click("Resume")
+  wait(2s)
+  best = tab.screen()
+  expect tab.is_visible("Open season: 1 of 4 wishes granted")
+  if each(false, true) { tab.click("Play it again") } else { press_chart(tab, "9:00 am") }
+  tab.click("Open the park")
+  finish_day(tab)
+  expect tab.is_visible("Open season: 0 of 4 wishes granted")
+  tab.click("Choose a day")
+  see_the_evening(tab, "Open season")
+  expect tab.screen() == best
+  tab.reload()
+  see_the_evening(tab, "Open season")
+  expect tab.screen() == best
+
+  tab.click("A new day")
+  parties = tab.texts(css("aside .party")).map(party => "{party.cut(',').0}")
+  tab.click("Open the park")
+  finish_day(tab)
+  tab.reload()
+  see_the_evening(tab, "Open season")
+  expect tab.is_visible("Open season: 0 of {parties.size} wishes granted")
+  expect parties.all(name => tab.has_text(css(".log"), name))
+    and not parties.all(name => best.contains(name))
 }
