@@ -96,19 +96,20 @@ pub fn write_day(day: KeptDay) -> Text {
 }
 
 pub fn evening_to_keep(kept: KeptDay?, latest: KeptDay) -> KeptDay {
-  // The latest is kept, unless it's a weekday's and the earlier one granted more.
+  // The latest is kept, unless an earlier try at the same day granted more.
   claim result
-    == if latest.choice is :weekday(_)
-        and kept is some(earlier)
+    == if kept is some(earlier)
+        and earlier.choice == latest.choice
         and earlier.granted() > latest.granted() {
           earlier
         } else {
           latest
         }
 
-  // A weekday's evening never gets worse.
-  claim if latest.choice is :weekday(_) and kept is some(earlier) {
-    result.granted() == max(earlier.granted(), latest.granted())
+  // The day that was just finished has an evening, and no try at it has done better.
+  claim result.choice == latest.choice and result.granted() >= latest.granted()
+  claim if kept is some(earlier) and earlier.choice == latest.choice {
+    result.granted() >= earlier.granted()
   }
 
   earlier = kept else return latest
