@@ -59,7 +59,7 @@ It has these limits.
 
 - A day is kept as its holds and which day it was, and is played through again when it's opened. So a
   later change to the basin, a weekday's plan or the way open season is dealt would change kept days.
-- A browser has no lock on what it saves. If two tabs reach the same weekday's closing within a few
+- A browser has no lock on what it saves. If two tabs reach the same day's closing within a few
   milliseconds of each other, one may overwrite the other's evening and stars. A browser that's killed,
   and not closed, can lose its last minute of saves.
 - A perfect day has little slack. Open season is rehearsed by a player who's never late, and the
@@ -108,7 +108,8 @@ from the moment that it leaves. It's worked out from the day's record, so every 
 - Reaching closing or starting over clears it. Beginning a day, or going back into an evening, asks
   before it forgets an unfinished one.
 - Each weekday keeps the evening with the most wishes granted, and the later one in a tie. Open season
-  keeps its latest. **See the evening** changes nothing. Stars are kept apart from evenings, so those
+  chooses in the same way between tries at one dealt day, and finishing a different one replaces it,
+  whatever the result. **See the evening** changes nothing. Stars are kept apart from evenings, so those
   from before evenings were kept stay, and don't count in that choice.
 - With two tabs, the unfinished day is the one that was last played. Running a day or moving its clock
   is playing it, and looking at it or leaving it isn't. A tab that starts over or reaches closing
@@ -164,11 +165,11 @@ what you press, saves and clears days when it should, and words and draws the an
   past closing, or is saved as the wrong day's evening is refused, and so is an unfinished day that's
   saved as an evening, or the reverse. That a day of open season is dealt the same weather and parties
   again is only tested.
-- **A worse try never costs a star or a weekday's evening.** Recording a result lowers no day's stars.
-  Of two evenings of a weekday, the one with more wishes granted is kept, and the later in a tie. Open
-  season keeps its latest, even if that's worse. Counting the granted wishes, and comparing with what
-  the browser really has, are only tested. Stars can still be lost if what's saved of them is damaged,
-  which the page doesn't report, or if two tabs reach closing at the same instant.
+- **A worse try never costs a star or an evening.** Recording a result lowers no day's stars. Of two
+  evenings of a weekday, or of one dealt day, the one with more wishes granted is kept, and the later in
+  a tie. A different dealt day replaces open season's evening. Counting the granted wishes, and comparing
+  with what the browser really has, are only tested. Stars can still be lost if what's saved of them is
+  damaged, which the page doesn't report, or if two tabs reach closing at the same instant.
 - **Lifting one press never ends another, and a long hold never sticks.** Lifting a long hold opens its
   vent. If a second press on that vent has taken it over, lifting the second opens it, however brief
   that was.

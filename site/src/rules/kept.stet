@@ -113,7 +113,7 @@ pub fn evening_to_keep(kept: KeptDay?, latest: KeptDay) -> KeptDay {
   }
 
   earlier = kept else return latest
-  if latest.choice is :open_season(_) or latest.granted() >= earlier.granted() {
+  if latest.choice != earlier.choice or latest.granted() >= earlier.granted() {
     latest
   } else {
     earlier

@@ -56,9 +56,14 @@ test "a weekday keeps its best evening, and the later in a tie" {
   expect evening_to_keep(idle, perfect) == perfect and evening_to_keep(perfect, idle) == perfect
 }
 
-test "open season keeps its latest evening, even a worse one" {
-  choice = Choice.open_season(1)
-  (held, idle) = (play(choice.plan(), [(Geyser.wren, 0, 100)]), play(choice.plan(), []))
-  (better, worse) = (KeptDay.of(choice, Attempt(held)), KeptDay.of(choice, Attempt(idle)))
-  expect better.granted() > worse.granted() and evening_to_keep(better, worse) == worse
+fn dealt(seed: Seed, holds: [Hold]) -> KeptDay {
+  KeptDay.of(:open_season(seed), Attempt(play(open_season(seed).plan, holds)))
+}
+
+test "open season keeps the best try at a deal, the later in a tie, and any other deal" {
+  (better, idle) = (dealt(1, [(Geyser.wren, 0, 100)]), dealt(1, []))
+  (also_idle, other) = (dealt(1, [(Geyser.wren, 470, 480)]), dealt(7, []))
+  expect [better, idle, also_idle, other].map(day => day.granted()) == [1, 0, 0, 0]
+  expect evening_to_keep(better, idle) == better and evening_to_keep(idle, better) == better
+  expect evening_to_keep(idle, also_idle) == also_idle and evening_to_keep(better, other) == other
 }

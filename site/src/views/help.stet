@@ -48,7 +48,8 @@ pub view Help(on.close, children: view()) {
     <h3>"Coming back"</h3>
     <p>
       "This browser keeps one unfinished day, the last that you played, for you to continue from the "
-      "first screen. You can also see each weekday's best evening there, and open season's latest."
+      "first screen. You can also see each weekday's best evening there, and your best try at the "
+      "last day of open season that you finished."
     </p>
     children()
     <footer><button class="primary" on.click={on.close()}>"Close"</button></footer>

@@ -26,7 +26,7 @@ test "How to play explains going back and coming back, and lists their keys" {
     "until you resume, which forgets it",
     "Going back costs no star",
     "keeps one unfinished day",
-    "each weekday's best evening there, and open season's latest",
+    "each weekday's best evening there, and your best try at the last day of open season",
   ] {
     expect tab.has_text(css(".help"), words)
   }
