@@ -1,5 +1,5 @@
-import test_tabs { css, role, wait }
-import ../helpers { clock, open_monday, wait_until }
+import test_tabs { BrowserTab, css, role, wait }
+import ../helpers { clock, held_vents, open_monday, open_phone, wait_until }
 
 with test_tabs
 
@@ -53,4 +53,25 @@ test "muting is remembered" {
   tab.reload()
   tab.click("Begin Monday")
   expect tab.attribute("Mute", "aria-pressed") == "true"
+}
+
+fn tap_with_second_finger(tab: BrowserTab, button: Str) {
+  tab.finger_down(button, 15.0, 15.0, finger: 2)
+  tab.finger_up(finger: 2)
+}
+
+test "a second finger opens the park and pauses it, while the first holds a vent" {
+  set_time_limit(120s)
+  tab = open_phone([])
+  tab.tap("Begin Monday")
+  tab.finger_down("Hold Wren", 40.0, 20.0)
+  tap_with_second_finger(tab, "Open the park")
+  wait_until(tab, "9:30 am")
+  tap_with_second_finger(tab, "Pause")
+  wait(1s)
+  expect clock(tab) == "9:30 am" and held_vents(tab) == ["Wren"]
+  tab.finger_up()
+  expect held_vents(tab) == []
+  tab.tap("Resume")
+  wait_until(tab, "9:40 am")
 }
