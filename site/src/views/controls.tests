@@ -1,5 +1,5 @@
 import test_tabs { BrowserTab, css, role, wait }
-import ../helpers { clock, held_vents, open_monday, open_phone, wait_until }
+import ../helpers { clock, held_vents, open_monday, open_phone, saved_monday, wait_until }
 
 with test_tabs
 
@@ -74,4 +74,89 @@ test "a second finger opens the park and pauses it, while the first holds a vent
   expect held_vents(tab) == []
   tab.tap("Resume")
   wait_until(tab, "9:40 am")
+}
+
+// Monday at 9:20 am, with somewhere to go in both directions.
+fn open_between_moves() -> BrowserTab {
+  tab = open_phone([("day/unfinished", saved_monday([], minutes: 35)), ("muted", "false")])
+  tab.tap("Continue Monday, 9:35 am")
+  tab.press("b")
+  tab
+}
+
+const top_buttons: List<Text> = [
+  "Choose a day", "How to play", "Mute", "Start the day over", "Fast forward", "Go back",
+  "Go forward", "Resume",
+]
+
+// What shows, and which switches are on, before and after the hold ends.
+fn outcome(button: Str, is_by_fingers: Bool, vent: Str) -> List<Text> {
+  tab = open_between_moves()
+  expect tab.count(css(".play > header button")) == top_buttons.size
+  if is_by_fingers { tab.finger_down(vent, 20.0, 20.0) } else { tab.key_down("a") }
+  wait(500ms)
+  if is_by_fingers { tap_with_second_finger(tab, button) } else { tab.click(button) }
+  var seen: List<Text> = [tab.screen()]
+  if is_by_fingers { tab.finger_up() } else { tab.key_up("a") }
+  seen.push(tab.screen())
+  for switch in ["Mute", "Fast forward"] {
+    seen.push("{tab.count(css("[aria-label='{switch}'][aria-pressed='true']"))}")
+  }
+
+  tab.close()
+  seen
+}
+
+test "each top button does for a second finger just what it does for a click while a key holds" {
+  set_time_limit(120s)
+  button = each(top_buttons)
+  expected = outcome(button, false, "")
+  for vent in ["Hold Heron", css("#scene")] { expect outcome(button, true, vent) == expected }
+}
+
+test "a tap counts once, whichever finger comes down or lifts first" {
+  set_time_limit(120s)
+  tab = open_between_moves()
+  var is_on = false
+  for (lands_first, lifts_first) in [(1, 1), (1, 2), (2, 1), (2, 2)] {
+    for finger in [lands_first, 3 - lands_first] {
+      tab.finger_down(if finger == 1 { css("#scene") } else { "Mute" }, 15.0, 15.0, finger: finger)
+    }
+
+    for finger in [lifts_first, 3 - lifts_first] { tab.finger_up(finger: finger) }
+    is_on = not is_on
+    expect tab.attribute("Mute", "aria-pressed") == "{is_on}"
+  }
+
+  tab.tap("Mute")
+  expect tab.attribute("Mute", "aria-pressed") == "true"
+}
+
+test "a press does nothing if it slides off or is interrupted, or its button is disabled" {
+  set_time_limit(120s)
+  tab = open_between_moves()
+  tab.press("n")
+  tab.finger_down("Hold Heron", 20.0, 20.0)
+  before = tab.screen()
+  disabled = tab.bounding_box("Go forward").x - tab.bounding_box(css(".controls")).x
+  tab.finger_down(css(".controls"), disabled + 15.0, 15.0, finger: 2)
+  tab.finger_up(finger: 2)
+  for path in [[60.0, 15.0], [60.0, 61.0]] {
+    tab.finger_down("Go back", 15.0, 15.0, finger: 2)
+    for y in path { tab.finger_move("Go back", 15.0, y, finger: 2) }
+    tab.finger_up(finger: 2)
+  }
+
+  // This one ends on the next button along.
+  tab.finger_down("Go back", 15.0, 15.0, finger: 2)
+  tab.finger_move("Resume", 15.0, 15.0, finger: 2)
+  tab.finger_up(finger: 2)
+  expect tab.screen() == before
+  tab.finger_down("Go back", 15.0, 15.0, finger: 2)
+  tab.cancel_touch()
+  tab.hover("Go back")
+  tab.pointer_down()
+  tab.hover(css(".clock"))
+  tab.pointer_up()
+  expect clock(tab) == "9:35 am"
 }
