@@ -28,6 +28,8 @@ The spec left these open, and this is what was decided.
   it's paused.
 - If two presses are down at once, the later has the hand, and only its own end lets go. A second
   press on the same vent doesn't begin a new tap.
+- While one finger holds a vent, another can tap any button along the day's top, and the hand does what
+  it does for that button's key. A finger that slides off does nothing, even if it comes back.
 - Holding a geyser that's erupting cuts it short.
 - A bus parks beside the boardwalk, and its road runs well clear of the visitors' heads.
 - No plume goes higher than 53 m, which is all that the scene has room for.

@@ -6,6 +6,7 @@ import ./game
 import ./speakers { BrowserSpeakers, Speakers }
 import ./views/controls
 import ./views/evening { Evening }
+import ./views/fingers
 import ./views/play { Play }
 import ./views/week { Week }
 
@@ -17,6 +18,7 @@ view Page() {
     class="dark"
     on.keydown={if game.screen == :play { controls.press_key(event) }}
     on.keyup={game.lift_key(event)}
+    on.pointerdown={fingers.count(event)}
   >
     match game.screen {
       :week => <Week/>

@@ -4,6 +4,7 @@ import widgets/dialog
 import widgets/shortcuts { Command }
 import ../game
 import ../sound
+import ./fingers { Button }
 import ./help { Help }
 
 pub type Order = pause | hurry | back | forward | restart | mute | help
@@ -59,22 +60,22 @@ fn may_start_over() -> Bool {
 
 pub view Controls() {
   <div class="controls">
-    <Tool label="How to play" on.click={obey(:help)}>
+    <Tool label="How to play" on.press={obey(:help)}>
       <Icon name={icons.circle_question_mark}/>
     </Tool>
-    <Tool label="Mute" aria-pressed={sound.is_muted} on.click={obey(:mute)}>
+    <Tool label="Mute" aria-pressed={sound.is_muted} on.press={obey(:mute)}>
       <Icon name={if sound.is_muted { icons.volume_x } else { icons.volume_2 }}/>
     </Tool>
-    <Tool label="Start the day over" on.click={obey(:restart)}>
+    <Tool label="Start the day over" on.press={obey(:restart)}>
       <Icon name={icons.rotate_ccw}/>
     </Tool>
-    <Tool label="Fast forward" aria-pressed={game.is_fast} on.click={obey(:hurry)}>
+    <Tool label="Fast forward" aria-pressed={game.is_fast} on.press={obey(:hurry)}>
       <Icon name={icons.fast_forward}/>
     </Tool>
-    <Tool label="Go back" is_enabled={game.can_go_back} on.click={obey(:back)}>
+    <Tool label="Go back" is_enabled={game.can_go_back} on.press={obey(:back)}>
       <Icon name={icons.step_back}/>
     </Tool>
-    <Tool label="Go forward" is_enabled={game.can_go_forward} on.click={obey(:forward)}>
+    <Tool label="Go forward" is_enabled={game.can_go_forward} on.press={obey(:forward)}>
       <Icon name={icons.step_forward}/>
     </Tool>
     <PauseButton/>
@@ -85,26 +86,27 @@ pub view Controls() {
 }
 
 pub view BackButton() {
-  <Tool label="Choose a day" data-tip-side="right" on.click={game.leave()}>
+  <Tool label="Choose a day" data-tip-side="right" on.press={game.leave()}>
     <Icon name={icons.arrow_left}/>
   </Tool>
 }
 
 // A disabled button can't take the focus, so it has no tooltip.
-view Tool(label: Str, is_enabled: Bool = true, children: view(), ...button) {
-  <button
+view Tool(label: Str, is_enabled: Bool = true, on.press, children: view(), ...button) {
+  <Button
     class="ghost icon"
     aria-label={label}
-    disabled={not is_enabled}
+    is_enabled={is_enabled}
+    on.press={on.press()}
     data-tip={if is_enabled { some(label) } else { none }}
     ...
   >
     children()
-  </button>
+  </Button>
 }
 
 view PauseButton() {
-  <button class="pause" class.primary={not game.is_running} on.click={obey(:pause)}>
+  <Button class="pause" class.primary={not game.is_running} on.press={obey(:pause)}>
     if game.is_running {
       <Icon name={icons.pause}/>
       "Pause"
@@ -112,5 +114,5 @@ view PauseButton() {
       <Icon name={icons.play}/>
       if game.day.now() == 0 { "Open the park" } else { "Resume" }
     }
-  </button>
+  </Button>
 }
