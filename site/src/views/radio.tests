@@ -1,5 +1,5 @@
-import test_tabs { css }
-import ../helpers { open_monday, wait_until }
+import test_tabs { BrowserTab, css, in_row, wait }
+import ../helpers { clock, open_monday, open_phone, saved_day, wait_until }
 import ../rules/week { Weekday }
 
 with test_tabs
@@ -76,4 +76,36 @@ test "every day shows its own outlook, once, before the park opens" {
   tab.click("Choose a day")
   tab.click(css(".season"))
   expect tab.has_text(css("main"), "Every wish today can be granted.")
+}
+
+// Moves the hand as the radio says, if it says to.
+fn obey_radio(tab: BrowserTab) {
+  words = tab.texts(css(".radio"))[0]
+  for name in ["Heron", "Wren"] {
+    if words.contains("Hold {name} shut") { tab.click("Hold {name}") }
+    if words.contains("elease {name}") { tab.click("Release {name}") }
+  }
+}
+
+test "following the ranger on another try at the Lindqvist twins grants their wish" {
+  set_time_limit(120s)
+  tab = open_phone([("day/tuesday", saved_day(:weekday(:tuesday), [], 480))])
+  tab.click("See the evening")
+  tab.click(in_row("The Lindqvist twins", "Try this visit again"))
+  tab.click("Resume")
+  while clock(tab) != "11:15 am" {
+    obey_radio(tab)
+    wait(250ms)
+  }
+
+  expect tab.texts(css(".wren .state"))[0].starts_with("Erupting")
+  expect tab.texts(css(".radio:not(.urgent)")) == [
+    "Wren is up, but it's too late for three minutes of both from this eruption. Keep holding Heron.",
+  ]
+  while clock(tab) != "11:35 am" {
+    obey_radio(tab)
+    wait(250ms)
+  }
+
+  expect tab.texts(css("aside .visit"))[1].starts_with("Granted at 11:3")
 }
