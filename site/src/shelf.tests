@@ -2,7 +2,7 @@ import test_tabs { BrowserTab, css, in_row, open_tab, role, wait }
 import ./helpers {
   clock, finish_day, granted_at, saved_monday, held_vents, open_after_monday, open_monday_evening,
   play_into_friday, press_chart, see_the_evening, stars, minute_of, offer, open_day, open_monday,
-  open_monday_morning, saved, saved_day, totals, wait_until,
+  open_monday_morning, open_phone, saved, saved_day, totals, wait_until,
 }
 
 with test_tabs
@@ -434,4 +434,38 @@ test "a worse try at a day of open season spares its evening, and a new day repl
   expect tab.is_visible("Open season: 0 of {parties.size} wishes granted")
   expect parties.all(name => tab.has_text(css(".log"), name))
     and not parties.all(name => best.contains(name))
+}
+
+// What's saved for a day of open season, with each hold in turn for so many ticks.
+fn season_text(seed: Int, stretches: [(Str, Int)], now: Int) -> Text {
+  holds = stretches.flat_map(((held, ticks)) => List.filled(ticks, "{held}")).join(",")
+  "\{\"choice\":\{\"open_season\":{seed}},\"holds\":[{holds}],\"now\":{now}}"
+}
+
+// Both of these seeds would deal other parties if the rehearsal looked ahead for both together.
+test "days of open season that were kept long ago open as they always have" {
+  set_time_limit(120s)
+  evening_text =
+    season_text(0, [(`"wren"`, 310), ("null", 740), (`"heron"`, 500), ("null", 850)], 2400)
+  day_text = season_text(5, [("null", 500), (`"wren"`, 320), ("null", 780)], 1500)
+  tab = open_phone([("day/open-season", evening_text), ("day/unfinished", day_text)])
+  see_the_evening(tab, "Open season")
+  expect tab.texts(css(".log li", showing: "came for")) == [
+    "12:00 pm The Choral Society came for Wren at 29 m. Got it at 12:02 pm.",
+    "1:30 pm The Petrov cousins came for both together. Saw only Wren at 7 m. They weren't up together.",
+    "4:30 pm The Night Nurses came for Wren at 26 m. Saw only Heron at 16 m and Wren at 20 m. Closest: Wren at 5:06 pm, 20 m, which is 6 m short.",
+    "5:40 pm A wedding party came for Heron at 40 m. Saw only Heron at 31 m and Wren at 20 m. Closest: Heron at 5:47 pm, 31 m, which is 9 m short.",
+  ]
+  expect tab.texts(css(".ledger dd"))
+    == ["8,100", "50,100", "3,985", "2,976", "1,640", "8,919", "13,115", "27,565"]
+  tab.click("Choose a day")
+  tab.click("Continue Open season, 5:00 pm")
+  expect tab.texts(css("aside .tour")) == [
+    "Wren at 26 m Cedar Hill School, 2:40 pm Granted at 2:44 pm",
+    "Heron at 37 m A wedding party, 4:15 pm Left without their wish. Closest: Heron at 4:19 pm, 31 m, which is 6 m short.",
+    "Wren at 32 m The Mapmakers, 5:40 pm Due in 40 min",
+    "Wren at 31 m The Chess Club, 7:05 pm Due in 2 h 5 min",
+  ]
+  expect tab.texts(css(".ledger dd"))
+    == ["8,100", "24,600", "3,990", "2,976", "1,741", "7,484", "7,539", "8,970"]
 }
