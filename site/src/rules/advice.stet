@@ -13,8 +13,7 @@ const lead_for_height = 60 * ticks_per_minute
 const lead_for_pair = 50 * ticks_per_minute
 
 pub fn next_step(tours: [Tour], day: Day) -> Step {
-  tour = tours.first_where(it => day.now() < it.leaves and not it.is_granted(day.film))
-    else return :rest("That's everyone for today.")
+  tour = next_party(tours, day) else return :rest("That's everyone for today.")
   lead = if tour.wish is :tall(_, _) { lead_for_height } else { lead_for_pair }
   if tour.arrives - day.now() > lead {
     return :rest("Nothing to do yet. Let the chambers fill and warm.")
@@ -25,6 +24,21 @@ pub fn next_step(tours: [Tour], day: Day) -> Step {
     :together => for_together(tour, day)
     :alternating => for_alternating(tour, day)
   }
+}
+
+// `later` is the same day, played on with both vents open until the party has left. If the ranger
+// called for a release for both together, they got their wish.
+pub proof fn a_call_for_both_is_kept(tours: [Tour], day: Day, tour: Tour, later: Day) {
+  require next_party(tours, day) == tour and tour.wish == :together
+  require later.weather == day.weather and later.length == day.length
+  require later.now() >= tour.leaves and later.holds[..day.now()] == day.holds
+  require every tick in day.now()..later.now() { later.holds[tick] is none }
+
+  claim if next_step(tours, day) returns :release(_) { tour.is_granted(later.film) }
+}
+
+fn next_party(tours: [Tour], day: Day) -> Tour? {
+  tours.first_where(tour => day.now() < tour.leaves and not tour.is_granted(day.film))
 }
 
 fn for_height(tour: Tour, day: Day, geyser: Geyser, meters: Int) -> Step {

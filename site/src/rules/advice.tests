@@ -35,6 +35,7 @@ test "the words suit what's being held" {
 fn is_borne_out(why: Str, tours: [Tour], day: Day) -> Bool {
   waiting = tours.filter(tour => day.now() < tour.leaves and not tour.is_granted(day.film))
   here = waiting.filter(tour => tour.is_present(day.now()))
+  want_both = here.filter(tour => tour.wish == :together)
   (heron, wren) = (day.basin.chambers.heron, day.basin.chambers.wren)
   match why {
     "That's everyone for today." => waiting.is_empty()
@@ -43,14 +44,18 @@ fn is_borne_out(why: Str, tours: [Tour], day: Day) -> Bool {
     "Let Wren play." => wren.is_erupting()
     "They're here, and it's ready." => here.any(tour => is_granted_by_letting_go(tour, day))
     "Wren is up, and they want both." =>
-      wren.is_erupting() and here.any(tour => tour.wish == :together)
+      wren.is_erupting() and want_both.any(tour => gets_both(tour, day))
     "Wren has had its turn." =>
       not wren.is_erupting() and here.any(tour => tour.seen(day.film).any(it => it.wren > 0))
     "The next party wants them to take turns." => waiting.first()?.wish == Wish.alternating
 
     // These two are lessons, which the tests below try.
-    "That builds height up to a point, after which it can fall, so watch the height that's shown."
-      | "It will wait, and once it boils, its hot water can hurry Wren." => true
+    "That builds height up to a point, after which it can fall, so watch the height that's shown." =>
+      true
+
+    // This goes on "until Wren erupts in front of them", which would be a call if Wren were up.
+    "It will wait, and once it boils, its hot water can hurry Wren." =>
+      not wren.is_erupting() or want_both.is_empty()
     else => false
   }
 }
@@ -59,6 +64,18 @@ fn is_borne_out(why: Str, tours: [Tour], day: Day) -> Bool {
 fn is_granted_by_letting_go(tour: Tour, take day: Day) -> Bool {
   for _ in 0..ticks_per_minute * 3 { day.step(none) }
   Tour { ..tour, leaves: day.length }.is_granted(day.film)
+}
+
+// Whether letting go now, and holding nothing more, grants the wish before the party leaves.
+fn gets_both(tour: Tour, take day: Day) -> Bool {
+  while day.now() < tour.leaves { day.step(none) }
+  tour.is_granted(day.film)
+}
+
+fn reason(step: Step) -> Text {
+  match step {
+    :rest(words) | :release(words) | :hold(_, words, _) => words
+  }
 }
 
 type Stretches = List<(Geyser?, u8)> where it.size <= 8
@@ -71,15 +88,33 @@ test "all that the ranger says is so, whatever the player did before starting to
   var day = Day(plan.weather, plan.length), untrue = Set<Text>()
   while not day.is_over() {
     step = next_step(plan.tours, day)
-    why = match step {
-      :rest(words) | :release(words) | :hold(_, words, _) => words
-    }
-
-    if not is_borne_out(why, plan.tours, day) { untrue.add(why) }
+    if not is_borne_out(reason(step), plan.tours, day) { untrue.add(reason(step)) }
     day.step(own_holds.get(day.now()) else step.vent())
   }
 
   expect untrue == Set<Text>()
+}
+
+// A visit at any time and of any length meets Wren at every stage of an eruption.
+test "the ranger is right about both together, and whoever heeds a call gets the wish" (
+  stretches: Stretches,
+  arrives: u8,
+  stays: u8,
+) {
+  plan = each(Weekday.all.filter(it => it.plan().is_coached)).plan()
+  own_holds = stretches.flat_map(((held, ticks)) => List.filled(ticks, held))
+  from = 300 + 3 * Int(arrives)
+  tour = Tour { name: "", people: 2, wish: :together, arrives: from, leaves: from + 1 + stays }
+  var day = Day(plan.weather, plan.length), untrue = Set<Text>(), was_called = false
+  while day.now() < tour.leaves {
+    step = next_step([tour], day)
+    if not is_borne_out(reason(step), [tour], day) { untrue.add(reason(step)) }
+    if step is :release(_) { was_called = true }
+    day.step(if was_called { step.vent() } else { own_holds.get(day.now()) else step.vent() })
+  }
+
+  expect untrue == Set<Text>()
+  expect tour.is_granted(day.film) or not was_called
 }
 
 test "a hold builds height up to a point, after which it can fall" {
