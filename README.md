@@ -43,6 +43,11 @@ The spec left these open, and this is what was decided.
   and the neighbor, by as much as 9 m on Thursday.
 - The height that's shown for a held geyser is for letting go and leaving both vents open. Moving
   your hand straight to the other geyser can add a meter.
+- When Wren is up alone for a party that wants both together, the ranger looks ahead in the real weather.
+  The call to release comes just when letting go, and leaving both vents open, grants the wish before
+  the party leaves or both geysers fall quiet. Otherwise you're told to hold Heron. If that call will
+  still come in this eruption, or letting go would grant the wish after a lull, "this isn't the moment".
+  If not, it's too late for this eruption, though another may come.
 - The passages that both depend on are the Kettle. An eruption need only leave it and the neighbor's
   chamber cooler and no fuller than they would have been, and the spring and the rock can hide that.
   In a week with no holds, a quarter of the eruptions lower the Kettle by under 50 of its 4,000
@@ -61,11 +66,13 @@ It has these limits.
 
 - A day is kept as its holds and which day it was, and is played through again when it's opened. So a
   later change to the basin, a weekday's plan or the way open season is dealt would change kept days.
+  That's why open season's rehearsal holds as the ranger says, but doesn't look ahead for both together.
+- The ranger's other calls don't look ahead, so one that comes as a party is about to leave can fail.
 - A browser has no lock on what it saves. If two tabs reach the same day's closing within a few
   milliseconds of each other, one may overwrite the other's evening and stars. A browser that's killed,
   and not closed, can lose its last minute of saves.
 - A perfect day has little slack. Open season is rehearsed by a player who's never late, and the
-  ranger's way, a second late, wins about half of its days outright. On Saturday, the one known
+  same way, a second late, wins about half of its days outright. On Saturday, the one known
   solution wins about a third of the time if each move slips separately by up to two minutes.
 
 ## How close a missed wish came
@@ -178,6 +185,9 @@ what you press, saves and clears days when it should, and words and draws the an
 - **The height that's shown for a held geyser** is the tallest that it stands in the twelve ticks
   (nearly two and a half minutes) after you let go and leave both vents open, or until closing. That it
   goes no higher later is only tested.
+- **The ranger's call for both together is good.** If you let go at a moment when it's made, and leave
+  both vents open, the party that it's for gets its wish before leaving. That the call comes when it
+  should, and that the ranger is right to say that it's too late, are only tested.
 - **The forecast covers the next 90 minutes, or up to closing.** It's what the basin would do in the
   day's average weather, if your hand stayed where it is.
 - **The parties that a phone shows beside the scene** are just those that are present, or else the next
@@ -201,8 +211,9 @@ These are only tested.
   In those seven days, moving the hand straight across never lowers it.
 - Every wish of the seven days can be granted, even if all of the moves are two minutes early or all
   are two minutes late, and none is granted by doing nothing.
-- The ranger's coaching wins its two days. The dotted forecast is a guess from the average weather,
-  and is meant to drift.
+- The ranger's coaching wins its two days, even a second late, and whoever follows it from a call for
+  both together gets that wish. The dotted forecast is a guess from the average weather, and is meant
+  to drift.
 - The words and figures of the log and the postcards, and that a turn is photographed at its tallest.
 - A missed wish's line and the table of eruptions split a visit into the same eruptions. That's tried
   on generated visits, against a plain model of all of the line's rules.
@@ -211,6 +222,8 @@ These are only tested.
   sample the pixels of the plumes, the visitors, the buses, the chart and the postcards. They measure
   what's in view on a phone all through the seven days, and that figures stay on one line. They go
   back, reload, play in two tabs at once, damage what's saved and fill the browser's storage.
+- Scrolling and pinching from the chart change nothing, and the top buttons answer a second finger.
+  That's tried with Chromium's emulated touch, and not on a real phone or with a pen.
 - The lettering on the canvases: the caves' temperatures, the wished and promised heights, the chart's
   hours and each photograph's time. The tests hear the words on their way to the canvas, and look at
   the pixels of just one cave's label and the chart's two names.
@@ -237,7 +250,7 @@ these.
 
 - data_table for the ledger, which is eight fixed figures beside their bars, with nothing to sort.
 - shortcuts for holding a vent, since that needs to hear a key come up.
-- extra/gestures, which has no long press.
+- extra/gestures, which has no long press, and needs the browser not to scroll or zoom from the chart.
 - toasts for a granted wish, which already shows in the scene and the list, where a toast would cover it.
 - extra/undo, which keeps a copy for each step. Any moment of a day can be played again from its holds.
 - storage's slots for kept days, which would take a declaration for each of the nine.

@@ -26,6 +26,8 @@ test "the words suit what's being held" {
   step = Step.hold(:wren, "It helps.", "noon")
   expect step.words(none) == "Hold Wren shut. It helps." and step.words(:heron) == step.words(none)
   expect step.words(:wren) == "Keep holding Wren until noon."
+  expect Step.wait(:heron, "Not yet.").words(:heron) == "Not yet. Keep holding Heron."
+  expect Step.wait(:heron, "Not yet.").words(:wren) == "Hold Heron shut. Not yet."
   expect Step.release("Ready.").words(:heron) == "Ready. Release Heron now!"
   expect Step.rest("Done.").words(:heron) == "You can release Heron. Done."
 }
@@ -45,6 +47,10 @@ fn is_borne_out(why: Str, tours: [Tour], day: Day) -> Bool {
     "They're here, and it's ready." => here.any(tour => is_granted_by_letting_go(tour, day))
     "Wren is up, and they want both." =>
       wren.is_erupting() and want_both.any(tour => gets_both(tour, day))
+    "Wren is up, but this isn't the moment." =>
+      wren.is_erupting() and want_both.any(tour => not gets_both_in_this_eruption(tour, day))
+    "Wren is up, but it's too late for three minutes of both from this eruption." =>
+      wren.is_erupting() and want_both.any(tour => is_too_late(tour, day))
     "Wren has had its turn." =>
       not wren.is_erupting() and here.any(tour => tour.seen(day.film).any(it => it.wren > 0))
     "The next party wants them to take turns." => waiting.first()?.wish == Wish.alternating
@@ -72,9 +78,29 @@ fn gets_both(tour: Tour, take day: Day) -> Bool {
   tour.is_granted(day.film)
 }
 
+fn is_wren_up_for(tour: Tour, day: Day) -> Bool {
+  day.now() < tour.leaves and day.basin.chambers.wren.is_erupting()
+}
+
+fn gets_both_in_this_eruption(tour: Tour, take day: Day) -> Bool {
+  while is_wren_up_for(tour, day) { day.step(none) }
+  tour.is_granted(day.film)
+}
+
+// Letting go now never grants it, and letting go later doesn't before Wren stops.
+fn is_too_late(tour: Tour, take day: Day) -> Bool {
+  if gets_both(tour, day) { return false }
+  while is_wren_up_for(tour, day) {
+    day.step(:heron)
+    if gets_both_in_this_eruption(tour, day) { return false }
+  }
+
+  true
+}
+
 fn reason(step: Step) -> Text {
   match step {
-    :rest(words) | :release(words) | :hold(_, words, _) => words
+    :rest(words) | :release(words) | :hold(_, words, _) | :wait(_, words) => words
   }
 }
 
@@ -115,6 +141,25 @@ test "the ranger is right about both together, and whoever heeds a call gets the
 
   expect untrue == Set<Text>()
   expect tour.is_granted(day.film) or not was_called
+}
+
+test "the call stops at the tick when three minutes no longer fit, before Wren stops or they leave" {
+  plan = Weekday.monday.plan()
+  held = Day.played(plan.weather, plan.length, List.filled(900, some(Geyser.heron)))
+  up = held.film[600..].find_where(frame => frame.wren > 0) else panic("Wren erupts")
+  lasts = held.film[600 + up..].find_where(frame => frame.wren == 0) else panic("Wren stops")
+  leaves = 600 + up + each(30, lasts + 5)
+  tour = Tour { name: "", people: 2, wish: :together, arrives: 600, leaves }
+  var was_late = false
+  for now in 600 + up + 1..min(leaves, 600 + up + lasts) {
+    day = Day.played(plan.weather, plan.length, held.holds[..now])
+    words = next_step([tour], day).words(:heron)
+    was_late = not gets_both(tour, day)
+    expect words.ends_with("Release Heron now!") != was_late
+    expect words.contains("too late") == was_late
+  }
+
+  expect was_late
 }
 
 test "a hold builds height up to a point, after which it can fall" {

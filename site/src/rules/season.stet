@@ -1,7 +1,7 @@
 // Days without end. Parties are booked at random, the day is rehearsed, and only the parties that
 // the rehearsal pleased are kept. So a perfect day is always possible.
 import random
-import ./advice { next_step }
+import ./advice { rehearsed_hold }
 import ./day { Day, ticks_per_minute }
 import ./tour { Tour }
 import ./weather { Weather }
@@ -110,7 +110,7 @@ fn rehearse(plan: Plan) -> Rehearsed {
     invariant coached.now() == tick and idle.now() == tick
     invariant every held in idle.holds { held is none }
 
-    coached.step(next_step(plan.tours, coached).vent())
+    coached.step(rehearsed_hold(plan.tours, coached))
     idle.step(none)
   }
 

@@ -107,5 +107,5 @@ test "following the ranger on another try at the Lindqvist twins grants their wi
     wait(250ms)
   }
 
-  expect tab.texts(css("aside .visit"))[1].starts_with("Granted at 11:3")
+  expect tab.texts(css("aside .visit"))[1] == "Granted at 11:29 am"
 }
