@@ -34,7 +34,6 @@ pub proof fn a_call_for_both_is_kept(tours: [Tour], day: Day, tour: Tour, later:
 
   if next_step(tours, day) returns :release(_) {
     spec foreseen = left_open(day, tour.leaves, stops_at_lull: true)
-    prove foreseen.holds == later.holds[..foreseen.now()]
     prove foreseen.film == later.film[..foreseen.now()]
     a_wish_stays_granted(tour, later.film, foreseen.now())
   }
