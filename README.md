@@ -67,7 +67,7 @@ It has these limits.
 - A day is kept as its holds and which day it was, and is played through again when it's opened. So a
   later change to the basin, a weekday's plan or the way open season is dealt would change kept days.
   That's why open season's rehearsal holds as the ranger says, but doesn't look ahead for both together.
-- The ranger's other calls don't look ahead, so one that comes as a party is about to leave can fail.
+- The ranger's other calls don't check the time that's left, so one can come too late for a party.
 - A browser has no lock on what it saves. If two tabs reach the same day's closing within a few
   milliseconds of each other, one may overwrite the other's evening and stars. A browser that's killed,
   and not closed, can lose its last minute of saves.
@@ -243,6 +243,7 @@ comes up under another name, as A does on a Mac once Option is down.
 - `site/src/game.stet` has the day that's being played, and `site/src/views/` has the screens.
 - `site/src/shelf.stet` keeps days in the browser, by the rules in `rules/kept.stet`, and
   `records.stet` keeps the stars.
+- `site/src/views/fingers.stet` has the button that answers a tap beside another finger.
 - `site/src/sound.stet` decides what's heard, and plays it through the port in `speakers.stet`.
 
 The page uses Stet's look, icons, dialog, shortcuts, tooltips, toasts and data_table. It leaves out
