@@ -1,5 +1,5 @@
 import test_tabs { BrowserTab, css, wait }
-import ../helpers { clock, finish_day, open_monday, open_monday_evening, wait_until }
+import ../helpers { clock, finish_day, open_day, open_monday, open_monday_evening, wait_until }
 
 with test_tabs
 
@@ -88,4 +88,63 @@ test "no line of the log begins with am or pm" {
   expect tab.texts(css(".log time + span *")).filter(words => words.ends_with("m."))
     == ["26 m.", "10:12 am.", "32 m.", "12:35 pm.", "2:27 pm."]
   expect tab.bounding_boxes(css(".log time + span *")).all(box => box.height < 25.0)
+}
+
+// Plays a day to its evening, with a vent held from opening, and each button pressed at its time.
+fn play_through(day: Str, held: Str? = none, moves: [(Str, Str)] = []) -> BrowserTab {
+  tab = open_day(css(".{day}"))
+  if held is some(name) { tab.click("Hold {name}") }
+  tab.click("Open the park")
+  for (time, button) in moves {
+    wait_until(tab, time)
+    tab.click(button)
+  }
+
+  finish_day(tab)
+  tab
+}
+
+test "README.md's first day grants every wish, and everyone goes home happy" {
+  set_time_limit(120s)
+  tab = open_monday_evening()
+  expect tab.is_visible("Monday: 3 of 3 wishes granted")
+  expect tab.texts(css("h1")) == ["Everyone went home happy"]
+}
+
+test "a day with under half of its wishes had its moments" {
+  set_time_limit(120s)
+  tab = play_through("monday", held: "Wren", moves: [
+    ("10:15 am", "Release Wren"), ("10:40 am", "Hold Heron"),
+  ])
+  expect tab.is_visible("Monday: 1 of 3 wishes granted")
+  expect tab.texts(css("h1")) == ["A day with its moments"]
+}
+
+test "a day with just half of its wishes was a good one" {
+  set_time_limit(120s)
+  tab = play_through("tuesday", held: "Heron", moves: [("9:40 am", "Release Heron")])
+  expect tab.is_visible("Tuesday: 2 of 4 wishes granted")
+  expect tab.texts(css("h1")) == ["A good day in the basin"]
+}
+
+test "the log says when only the ranger saw the day's tallest plume" {
+  set_time_limit(120s)
+  tab = play_through("friday")
+  expect tab.texts(css(".log li", showing: "Tallest"))
+    == ["12:05 pm Tallest of the day: Heron, 31 m. Only I saw it."]
+}
+
+fn handprints_after_holding_heron(until: Str) -> List<Text> {
+  tab = play_through("monday", held: "Heron", moves: [(until, "Release Heron")])
+  expect tab.is_visible(css(".log"))
+  entries = tab.texts(css(".log li", showing: "handprint"))
+  tab.close()
+  entries
+}
+
+test "a hold leaves a handprint in the log from 20 minutes on" {
+  set_time_limit(4m)
+  expect handprints_after_holding_heron("9:19 am") == []
+  expect handprints_after_holding_heron("9:20 am")
+    == ["9:00 am Not a wisp from Heron for 20 min. Found a handprint on the cone."]
 }

@@ -106,6 +106,19 @@ test "a party that has its wish keeps its countdown on a phone" {
   expect tab.is_visible("1 of 3 granted") and shows_party(tab, "Wren at 26 m", "Here for 35 min")
 }
 
+test "once the last party has left, a phone and the radio both say so" {
+  set_time_limit(120s)
+  tab = open_on_phone(:monday)
+  tab.click("Open the park")
+  wait_until(tab, "2:44 pm")
+  expect tab.texts(css(".at-hand li")) == ["One, then the other The Sketching Club Here for 1 min"]
+  expect shows_party(tab, "One, then the other", "Here for 1 min")
+  wait_until(tab, "2:45 pm")
+  expect tab.texts(css(".at-hand li")) == ["No more parties today"]
+  expect is_in_view(tab, css(".at-hand li"))
+  expect tab.texts(css(".radio")) == ["That's everyone for today."]
+}
+
 test "on a phone, Friday outlasts a reload, a declined Tuesday and a look at Monday's evening" {
   set_time_limit(120s)
   tab = open_after_monday()

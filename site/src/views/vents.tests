@@ -35,6 +35,25 @@ test "a held geyser hurries its neighbor, and blows when it's released" {
   expect meters > 20 and tab.texts(css(".wren .state")) == ["Erupting, {meters} m"]
 }
 
+test "a panel tells of its geyser warming, boiling, ready and about to blow" {
+  state = css(".wren .state")
+  tab = open_monday()
+  tab.click("Open the park")
+  wait_until(tab, "9:14 am")
+  expect tab.texts(state) == ["Warming"]
+  wait_until(tab, "9:15 am")
+  expect tab.texts(state) == ["Boiling"]
+  tab.click("Start the day over")
+  tab.click("Start over")
+  tab.click("Hold Wren")
+  tab.click("Open the park")
+  wait_until(tab, "9:50 am")
+  tab.click("Pause")
+  expect tab.texts(state) == ["Ready for 27 m"]
+  tab.click("Release Wren")
+  expect tab.texts(state) == ["About to blow"]
+}
+
 test "there's only one hand, and it's drawn on the vent that it holds" {
   tab = open_monday()
   tab.click("Hold Wren")
@@ -68,6 +87,22 @@ test "a key holds while it's down, however it repeats, and a tap of it latches" 
   expect held(tab) == ["Wren"]
   tab.press_in("Release Wren", "enter")
   expect held(tab).is_empty()
+}
+
+test "a browser's shortcut or a right click holds nothing, but a capital does" {
+  tab = open_monday()
+  for keys in ["ctrl+a", "alt+d"] {
+    tab.press(keys)
+    expect held(tab).is_empty()
+  }
+
+  for target in ["Hold Wren", css("#scene")] {
+    tab.right_click(target)
+    expect held(tab).is_empty()
+  }
+
+  tab.press("shift+a")
+  expect held(tab) == ["Heron"]
 }
 
 test "a press that's interrupted doesn't leave the vent shut" {

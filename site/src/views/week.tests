@@ -37,6 +37,25 @@ test "a day's stars are kept, and the next day is offered" {
   expect tab.is_visible("Begin Tuesday")
 }
 
+test "Sunday is offered last, and after it a new day of open season" {
+  set_time_limit(120s)
+  tab = open_tab("/")
+  tab.set_frame_rate(4)
+  tab.store(
+    :local,
+    "records",
+    `{"best":{"monday":3,"tuesday":0,"wednesday":1,"thursday":0,"friday":2,"saturday":0}}`,
+  )
+  tab.click("Begin Sunday")
+  tab.click("Open the park")
+  finish_day(tab)
+  expect tab.texts(css(".evening > header button"))
+    == ["Choose a day", "Play it again", "A new day"]
+  tab.click("Choose a day")
+  tab.click("Begin a new day")
+  expect tab.has_text(css("h1"), "Open season") and tab.is_visible("Open the park")
+}
+
 test "a worse day doesn't replace a better one" {
   set_time_limit(120s)
   tab = open_monday()
