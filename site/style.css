@@ -44,7 +44,7 @@ body > .dark {
 }
 
 /* Where there's a scene, a warning goes in its sky, clear of the buttons. */
-:root:has(.week) .toasts { --toasts-inset: 1rem 1rem auto auto; }
-:root:has(.play) .toasts { --toasts-inset: 11rem auto auto 1rem; }
+.toasts[data-screen="week"] { --toasts-inset: 1rem 1rem auto auto; }
+.toasts[data-screen="play"] { --toasts-inset: 11rem auto auto 1rem; }
 
 .toast { font-size: 0.85rem; }

@@ -26,7 +26,7 @@ view Page() {
       :evening => <Evening/>
     }
     <dialog.ConfirmDialog/>
-    <ToastList/>
+    <ToastList data-screen={game.screen.name}/>
     <Tooltips/>
   </div>
 }

@@ -127,3 +127,27 @@ test "wherever words can wrap, a time or a figure stays on one line with its uni
     ".log time", ".log time + span", ".message", ".sender small", ".eruptions td",
   ])
 }
+
+// How far the warning is from the window's left, top, right and bottom.
+fn margins_of_warning(tab: BrowserTab) -> List<F64> {
+  box = tab.bounding_box(css(".toasts"))
+  [box.x, box.y, 1280.0 - box.x - box.width, 800.0 - box.y - box.height].map(it => it.round())
+}
+
+test "a warning is in the sky where there's a scene, even under a dialog, and else in the corner" {
+  set_time_limit(120s)
+  tab = open_monday()
+  tab.set_storage_full(true)
+  tab.click("Open the park")
+  wait_until(tab, "9:10 am")
+  expect margins_of_warning(tab)[..2] == [16.0, 176.0]
+  tab.click("How to play")
+  expect margins_of_warning(tab)[..2] == [16.0, 176.0]
+  tab.click("Close")
+  tab.click("Choose a day")
+  expect margins_of_warning(tab)[1..3] == [16.0, 16.0]
+  tab.click("Continue Monday, 9:10 am")
+  tab.click("Resume")
+  finish_day(tab)
+  expect margins_of_warning(tab)[2..] == [16.0, 16.0]
+}
