@@ -352,6 +352,39 @@ test "a hold that ends during a drag doesn't come back when the drag is undone" 
   expect clock(tab) == "12:50 pm" and held_vents(tab) == []
 }
 
+// A finger has dragged the clock from 12:50 pm to 10:05 am, where Wren was held, and is still down.
+fn drag_to_the_morning() -> BrowserTab {
+  tab = open_monday_noon()
+  scroll_to_chart(tab)
+  tab.finger_down(chart, chart_x(tab, "11:00 am"), 50.0)
+  tab.finger_move(chart, chart_x(tab, "10:05 am"), 50.0)
+  tab
+}
+
+test "a vent that's tapped during a drag stays held if the drag is finished, and not if it's undone" {
+  tab = drag_to_the_morning()
+  tab.press("a")
+  expect held_vents(tab) == ["Heron"]
+  if each(false, true) {
+    tab.finger_up()
+    expect clock(tab) == "10:05 am" and held_vents(tab) == ["Heron"]
+  } else {
+    tab.cancel_touch()
+    expect clock(tab) == "12:50 pm" and held_vents(tab) == []
+  }
+}
+
+test "resuming, going back or starting over goes on from a drag, which can't then be undone" {
+  set_time_limit(120s)
+  tab = drag_to_the_morning()
+  (keys, time) = each(("pp", "10:05 am"), ("b", "9:50 am"), ("r", "9:00 am"))
+  for key in keys.chars { tab.press("{key}") }
+  if keys == "r" { tab.click("Start over") }
+  before = (tab.screen(), saved(tab))
+  tab.cancel_touch()
+  expect clock(tab) == time and (tab.screen(), saved(tab)) == before
+}
+
 test "a drag may wander up or down, or have a finger on a vent beside it" {
   set_time_limit(120s)
   tab = open_monday_noon()
