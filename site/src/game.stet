@@ -2,6 +2,7 @@
 import browser
 import ./records
 import ./rules/attempt { Attempt }
+import ./rules/chart_press { Move }
 import ./rules/day { Day, ticks_per_minute }
 import ./rules/forecast { forecast, height_if_released }
 import ./rules/geyser { Geyser }
@@ -78,7 +79,16 @@ pub fn go_forward() {
   if @can_go_forward { go_to(@day.now() + stride) }
 }
 
-pub fn go_to(tick: Int) {
+pub fn obey(move: Move) {
+  match move {
+    :go_to(tick) => go_to(tick)
+    :drag_to(tick) => drag_to(tick)
+    :finish_drag => finish_drag()
+    :undo_drag => undo_drag()
+  }
+}
+
+fn go_to(tick: Int) {
   stand_by()
   from = @day.now()
   @attempt.go_to(tick)
@@ -92,7 +102,7 @@ fn arrive_from(tick: Int) {
 
 // A finger may yet turn out to be scrolling or zooming. So until `finish_drag`, the move isn't
 // saved, and doesn't close the park.
-pub fn drag_to(tick: Int) {
+fn drag_to(tick: Int) {
   if @is_running { pause_or_resume() }
   if @before_drag is none {
     @before_drag = Bookmark { now: @day.now(), grip: @grip, partial_tick: @partial_tick }
@@ -102,11 +112,11 @@ pub fn drag_to(tick: Int) {
   rest_hand()
 }
 
-pub fn finish_drag() {
+fn finish_drag() {
   if @before_drag.take() is some(before) { arrive_from(before.now) }
 }
 
-pub fn undo_drag() {
+fn undo_drag() {
   before = @before_drag.take() else return
   @attempt.go_to(before.now)
   (@grip, @partial_tick) = (before.grip, before.partial_tick)

@@ -31,7 +31,7 @@ pub view Evening() {
     <Postcards/>
     <Timeline
       follows_drags={false}
-      on.choose={if value < game.day.now() { asking.return_to(value) }}
+      on.move={if value is :go_to(tick) and tick < game.day.now() { asking.return_to(tick) }}
     />
     <div class="papers">
       <div class="column"><Log/><Ledger basin={game.day.basin}/></div>

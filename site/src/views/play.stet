@@ -23,7 +23,7 @@ pub view Play() {
         <ToursAtHand/>
         <div class="vents"><Vent geyser={:heron}/><Vent geyser={:wren}/></div>
       </div>
-      <Timeline follows_drags={true} on.choose={game.go_to(value)}/>
+      <Timeline follows_drags={true} on.move={game.obey(value)}/>
       <aside><Tours/><Ledger basin={game.day.basin}/></aside>
     </main>
   </div>
