@@ -3,6 +3,7 @@ import widgets/toasts { ToastList }
 import widgets/tooltips { Tooltips }
 import ./draw/lettering { Lettering, PaintedLettering }
 import ./game
+import ./hand
 import ./speakers { BrowserSpeakers, Speakers }
 import ./views/controls
 import ./views/evening { Evening }
@@ -17,8 +18,11 @@ view Page() {
   <div
     class="dark"
     on.keydown={if game.screen == :play { controls.press_key(event) }}
-    on.keyup={game.lift_key(event)}
-    on.pointerdown={fingers.count(event)}
+    on.pointerdown={fingers.note_whether_alone(event)}
+    // Wherever a press on a vent began, its end is heard here.
+    on.keyup={hand.lift_key(event)}
+    on.pointerup={hand.lift_pointer(event)}
+    on.pointercancel={hand.cancel_pointer(event)}
   >
     match game.screen {
       :week => <Week/>

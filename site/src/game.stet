@@ -1,12 +1,11 @@
 // The day that's being played, and the clock that drives it.
 import browser
+import ./hand
 import ./records
 import ./rules/attempt { Attempt }
 import ./rules/chart_press { Move }
 import ./rules/day { Day, ticks_per_minute }
 import ./rules/forecast { forecast, height_if_released }
-import ./rules/geyser { Geyser }
-import ./rules/grip { Grip }
 import ./rules/kept { Choice, KeptDay, Place }
 import ./rules/season { seeds }
 import ./shelf
@@ -33,7 +32,6 @@ pub var plan = @choice.plan()
 pub var attempt = Attempt(Day(@plan.weather, @plan.length))
 pub var is_running = false
 pub var is_fast = false
-var grip = Grip.open
 
 // The part of the next tick that has already passed.
 var partial_tick = 0.0
@@ -42,17 +40,16 @@ var partial_tick = 0.0
 var last_kept: KeptDay? = none
 
 // Where things stood before a finger on the chart began to move the clock. Moving forgets nothing,
-// so this is all that it takes to put the day back.
-data Bookmark { now: Int, grip: Grip, partial_tick: F64 }
+// so this and the hand are all that it takes to put the day back.
+data Bookmark { now: Int, partial_tick: F64 }
 
 var before_drag: Bookmark? = none
 
 pub live day = @attempt.day
-pub live held = @grip.held()
 pub live granted = @plan.granted(@day.film)
-pub live ahead = forecast(@day, @held)
+pub live ahead = forecast(@day, hand.held)
 
-pub live promised_height = if @held is some(geyser) {
+pub live promised_height = if hand.held is some(geyser) {
   height_if_released(@day, geyser)
 } else {
   none
@@ -105,7 +102,8 @@ fn arrive_from(tick: Int) {
 fn drag_to(tick: Int) {
   if @is_running { pause_or_resume() }
   if @before_drag is none {
-    @before_drag = Bookmark { now: @day.now(), grip: @grip, partial_tick: @partial_tick }
+    @before_drag = Bookmark { now: @day.now(), partial_tick: @partial_tick }
+    hand.mark()
   }
 
   @attempt.go_to(tick)
@@ -119,11 +117,13 @@ fn finish_drag() {
 fn undo_drag() {
   before = @before_drag.take() else return
   @attempt.go_to(before.now)
-  (@grip, @partial_tick) = (before.grip, before.partial_tick)
+  @partial_tick = before.partial_tick
+  hand.put_back()
 }
 
 fn rest_hand() {
-  (@grip, @partial_tick) = (Grip.resting_on(@attempt.last_held()), 0.0)
+  @partial_tick = 0.0
+  hand.rest_on(@attempt.last_held())
 }
 
 // From the evening, back into its day.
@@ -140,7 +140,7 @@ pub fn stand_by() {
   // A paused day has been saved already, and another tab may have played since.
   if @is_running { keep_day() }
   @is_running = false
-  end_press(hand => hand.interrupt())
+  hand.interrupt()
 }
 
 fn keep_day() {
@@ -196,47 +196,9 @@ pub fn play_again() {
   forget_day()
   show(:play)
   @attempt = Attempt(Day(@plan.weather, @plan.length))
-  (@is_running, @is_fast, @grip, @partial_tick) = (false, false, Grip.open, 0.0)
+  (@is_running, @is_fast) = (false, false)
+  rest_hand()
 }
-
-pub fn press_pointer(geyser: Geyser, event: PointerEvent) {
-  if event.button == 0 {
-    @grip = @grip.press(geyser, :pointer(event.id), event.time_stamp)
-  }
-}
-
-// A press that ends during a drag mustn't come back if the drag is undone.
-fn end_press(end: fn(Grip) -> Grip) {
-  @grip = end(@grip)
-  if edit @before_drag is some(before) { before.grip = end(before.grip) }
-}
-
-pub fn lift_pointer(event: PointerEvent) {
-  end_press(hand => hand.lift(:pointer(event.id), event.time_stamp))
-}
-
-pub fn cancel_pointer(event: PointerEvent) { end_press(hand => hand.cancel(:pointer(event.id))) }
-
-pub fn press_key(event: KeyEvent) {
-  geyser = vent_of_key(event.key.lower_ascii()) else return
-  if event.ctrl or event.alt or event.meta { return }
-  event.prevent_default()
-  if not event.repeat {
-    @grip = @grip.press(geyser, :keyboard(event.code), event.time_stamp)
-  }
-}
-
-pub fn lift_key(event: KeyEvent) {
-  end_press(hand => hand.lift(:keyboard(event.code), event.time_stamp))
-}
-
-table vent_of_key(name: Str) -> Geyser? {
-  "a" or "arrowleft"  => Geyser.heron
-  "d" or "arrowright" => Geyser.wren
-  else                => none
-}
-
-pub fn toggle(geyser: Geyser) { @grip = @grip.toggle(geyser) }
 
 task keep_time {
   run while @is_running
@@ -250,7 +212,7 @@ task keep_time {
     from = @day.now()
     while @partial_tick >= 1.0 {
       @partial_tick -= 1.0
-      @attempt.step(@held)
+      @attempt.step(hand.held)
     }
 
     if @day.is_over() {

@@ -3,6 +3,7 @@ import icons { Icon }
 import widgets/dialog
 import widgets/shortcuts { Command }
 import ../game
+import ../hand
 import ../sound
 import ./fingers { Button }
 import ./help { Help }
@@ -23,7 +24,7 @@ var listener = shortcuts.Listener()
 var shows_help = false
 
 pub fn press_key(event: KeyEvent) {
-  game.press_key(event)
+  hand.press_key(event)
   if not event.repeat and @listener.press(event, commands) is some(order) { obey(order) }
 }
 

@@ -5,7 +5,7 @@ import browser
 var are_several = false
 
 // The page calls this for every press.
-pub fn count(event: PointerEvent) {
+pub fn note_whether_alone(event: PointerEvent) {
   is_first = browser.event_of(event.handle)?.as<browser.PointerEvent>()?.is_primary
   @are_several = is_first == false
 }

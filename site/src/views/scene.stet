@@ -7,19 +7,17 @@ import ../draw/spirit { Pose }
 import ../draw/stage { frame }
 import ../draw/wishes { draw_promise }
 import ../game
+import ../hand
 
 pub view Scene() {
   <canvas
     id="scene"
     role="img"
     aria-label="A cutaway of two geysers and the chambers that they share"
-    on.pointerdown={game.press_pointer(
+    on.pointerdown={hand.press_pointer(
       if event.x < event.width / 2.0 { :heron } else { :wren },
       event,
     )}
-    on.pointermove={}
-    on.pointerup={game.lift_pointer(event)}
-    on.pointercancel={game.cancel_pointer(event)}
     on.contextmenu={event.prevent_default()}
     on.mount={await animate(element)}
   ></canvas>
@@ -29,13 +27,13 @@ fn animate(canvas: HTMLCanvasElement) {
   var pose = Pose {}, seconds = 0.0
   loop {
     now = await Window.next_frame() / 1000.0
-    pose.ease(game.day.basin, game.held, now - seconds)
+    pose.ease(game.day.basin, hand.held, now - seconds)
     seconds = now
     pen = pen_for(canvas) else return
     shot = Shot { plan: game.plan, film: game.day.film, tick: game.tick_showing(), seconds, pose }
     frame(pen, whole_scene, bounds => {
       draw_cutaway(pen, bounds, shot, game.day.basin)
-      if game.held is some(geyser) and game.promised_height is some(meters) {
+      if hand.held is some(geyser) and game.promised_height is some(meters) {
         draw_promise(pen, geyser, meters)
       }
     })

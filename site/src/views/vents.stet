@@ -2,13 +2,14 @@
 import icons { Icon }
 import widgets/shortcuts { KeyCaps }
 import ../game
+import ../hand
 import ../rules/chamber { Chamber }
 import ../rules/geyser { Geyser }
 import ../rules/water { degree }
 
 pub view Vent(geyser: Geyser) {
   live chamber = game.day.basin.chambers.of(geyser)
-  live is_held = game.held == geyser
+  live is_held = hand.held == geyser
 
   <section class="vent {geyser.name}" aria-label={geyser.title}>
     <header>
@@ -63,13 +64,10 @@ view HoldButton(geyser: Geyser, is_held: Bool) {
   <button
     class.held={is_held}
     aria-label="{if is_held { "Release" } else { "Hold" }} {geyser.title}"
-    on.pointerdown={game.press_pointer(geyser, event)}
-    on.pointermove={}
-    on.pointerup={game.lift_pointer(event)}
-    on.pointercancel={game.cancel_pointer(event)}
+    on.pointerdown={hand.press_pointer(geyser, event)}
     on.contextmenu={event.prevent_default()}
     // A click with no count came from a key or a screen reader, and so had no press before it.
-    on.click={if event.click_count == 0 { game.toggle(geyser) }}
+    on.click={if event.click_count == 0 { hand.toggle(geyser) }}
   >
     <Icon name={if is_held { icons.hand_grab } else { icons.hand }}/>
     if is_held { "Release" } else { "Hold" }

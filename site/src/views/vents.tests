@@ -75,6 +75,19 @@ test "a long press on the picture lasts until it's lifted, even over the other g
   expect held(tab).is_empty()
 }
 
+// A test's pointer can't leave the window, where keeping it is all that lets the page hear it lift.
+test "what's pressed keeps the pointer, and lets go of the vent wherever that's lifted" {
+  tab = open_monday()
+  pressed = each("#scene", ".vent.heron button")
+  tab.point_at(css(pressed), 20.0, 20.0)
+  tab.pointer_down()
+  wait(1s)
+  tab.point_at(css(".clock"), 5.0, 5.0)
+  expect held(tab) == ["Heron"] and tab.count(css("{pressed}:hover")) == 1
+  tab.pointer_up()
+  expect held(tab).is_empty()
+}
+
 test "a key holds while it's down, however it repeats, and a tap of it latches" {
   tab = open_monday()
   tab.key_down("a")
