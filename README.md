@@ -240,7 +240,9 @@ comes up under another name, as A does on a Mac once Option is down.
   with no state or views.
 - `site/src/draw/` paints the canvases. The park is a function of the day's record, which is how a
   postcard can repaint any moment. Lettering goes through a port, so that a test can read it.
-- `site/src/game.stet` has the day that's being played, and `site/src/views/` has the screens.
+- `site/src/game.stet` has the day that's being played. `playback.stet` runs and moves its clock,
+  `hand.stet` hears the keys and pointers, and `saving.stet` says when it's kept. `navigation.stet` has
+  the ways in and out, `screens.stet` which screen shows, and `site/src/views/` the screens.
 - `site/src/shelf.stet` keeps days in the browser, by the rules in `rules/kept.stet`, and
   `records.stet` keeps the stars.
 - `site/src/views/fingers.stet` has the button that answers a tap beside another finger.

@@ -2,8 +2,8 @@ import widgets/dialog
 import widgets/toasts { ToastList }
 import widgets/tooltips { Tooltips }
 import ./draw/lettering { Lettering, PaintedLettering }
-import ./game
 import ./hand
+import ./screens
 import ./speakers { BrowserSpeakers, Speakers }
 import ./views/controls
 import ./views/evening { Evening }
@@ -17,20 +17,20 @@ with Speakers = BrowserSpeakers {}
 view Page() {
   <div
     class="dark"
-    on.keydown={if game.screen == :play { controls.press_key(event) }}
+    on.keydown={if screens.current == :play { controls.press_key(event) }}
     on.pointerdown={fingers.note_whether_alone(event)}
     // Wherever a press on a vent began, its end is heard here.
     on.keyup={hand.lift_key(event)}
     on.pointerup={hand.lift_pointer(event)}
     on.pointercancel={hand.cancel_pointer(event)}
   >
-    match game.screen {
+    match screens.current {
       :week => <Week/>
       :play => <Play/>
       :evening => <Evening/>
     }
     <dialog.ConfirmDialog/>
-    <ToastList data-screen={game.screen.name}/>
+    <ToastList data-screen={screens.current.name}/>
     <Tooltips/>
   </div>
 }

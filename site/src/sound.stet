@@ -1,12 +1,13 @@
 // What the basin sounds like. It listens to the game, and changes nothing in it.
 import storage
 import ./game
+import ./playback
 import ./speakers { Speakers, Tune }
 
 live muted = storage.slot("muted", false)
 pub live is_muted = @muted.value
 
-live is_audible = game.is_running and not @is_muted
+live is_audible = playback.is_running and not @is_muted
 live meters = game.day.basin.chambers.heron.plume + game.day.basin.chambers.wren.plume
 live hiss = if @is_audible { 0.004 * F64(@meters) } else { 0.0 }
 live rumble = if @is_audible { 0.018 * F64(game.promised_height else 0) } else { 0.0 }

@@ -1,19 +1,19 @@
 // The ways into a day that would forget the unfinished one, and so ask first.
 import widgets/dialog
-import ../game
+import ../navigation
 import ../rules/kept { Choice }
 import ../shelf
 
 pub action begin(choice: Choice) {
   skip if running
 
-  if await make_room() { game.begin(choice) }
+  if await make_room() { navigation.begin(choice) }
 }
 
 pub action return_to(tick: Int) {
   skip if running
 
-  if await make_room() { game.return_to(tick) }
+  if await make_room() { navigation.return_to(tick) }
 }
 
 fn make_room() -> Bool {

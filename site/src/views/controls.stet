@@ -4,6 +4,8 @@ import widgets/dialog
 import widgets/shortcuts { Command }
 import ../game
 import ../hand
+import ../navigation
+import ../playback
 import ../sound
 import ./fingers { Button }
 import ./help { Help }
@@ -30,14 +32,14 @@ pub fn press_key(event: KeyEvent) {
 
 fn obey(order: Order) {
   match order {
-    :pause => game.pause_or_resume()
-    :hurry => game.change_speed()
-    :back => game.go_back()
-    :forward => game.go_forward()
+    :pause => playback.pause_or_resume()
+    :hurry => playback.change_speed()
+    :back => playback.go_back()
+    :forward => playback.go_forward()
     :restart => start_over()
     :mute => sound.mute_or_unmute()
     :help => {
-      game.stand_by()
+      playback.stand_by()
       @shows_help = true
     }
   }
@@ -46,12 +48,12 @@ fn obey(order: Order) {
 action start_over() {
   skip if running
 
-  if await may_start_over() { game.play_again() }
+  if await may_start_over() { navigation.play_again() }
 }
 
 fn may_start_over() -> Bool {
   if game.attempt.furthest() == 0 { return true }
-  game.stand_by()
+  playback.stand_by()
   await dialog.confirm(
     "Start the day over?",
     detail: "Today's eruptions will be forgotten.",
@@ -70,13 +72,13 @@ pub view Controls() {
     <Tool label="Start the day over" on.press={obey(:restart)}>
       <Icon name={icons.rotate_ccw}/>
     </Tool>
-    <Tool label="Fast forward" aria-pressed={game.is_fast} on.press={obey(:hurry)}>
+    <Tool label="Fast forward" aria-pressed={playback.is_fast} on.press={obey(:hurry)}>
       <Icon name={icons.fast_forward}/>
     </Tool>
-    <Tool label="Go back" is_enabled={game.can_go_back} on.press={obey(:back)}>
+    <Tool label="Go back" is_enabled={playback.can_go_back} on.press={obey(:back)}>
       <Icon name={icons.step_back}/>
     </Tool>
-    <Tool label="Go forward" is_enabled={game.can_go_forward} on.press={obey(:forward)}>
+    <Tool label="Go forward" is_enabled={playback.can_go_forward} on.press={obey(:forward)}>
       <Icon name={icons.step_forward}/>
     </Tool>
     <PauseButton/>
@@ -87,7 +89,7 @@ pub view Controls() {
 }
 
 pub view BackButton() {
-  <Tool label="Choose a day" data-tip-side="right" on.press={game.leave()}>
+  <Tool label="Choose a day" data-tip-side="right" on.press={navigation.leave()}>
     <Icon name={icons.arrow_left}/>
   </Tool>
 }
@@ -107,8 +109,8 @@ view Tool(label: Str, is_enabled: Bool = true, on.press, children: view(), ...bu
 }
 
 view PauseButton() {
-  <Button class="pause" class.primary={not game.is_running} on.press={obey(:pause)}>
-    if game.is_running {
+  <Button class="pause" class.primary={not playback.is_running} on.press={obey(:pause)}>
+    if playback.is_running {
       <Icon name={icons.pause}/>
       "Pause"
     } else {

@@ -1,6 +1,7 @@
 // The end of a day.
 import icons { Icon }
 import ../game
+import ../navigation
 import ../rules/log { write_log }
 import ./asking
 import ./eruptions { Eruptions }
@@ -21,7 +22,7 @@ pub view Evening() {
         </p>
       </hgroup>
       <div class="row">
-        <button class="ghost" on.click={game.leave()}>"Choose a day"</button>
+        <button class="ghost" on.click={navigation.leave()}>"Choose a day"</button>
         <button on.click={asking.begin(game.choice)}>
           <Icon name={icons.rotate_ccw}/>"Play it again"
         </button>
@@ -47,7 +48,7 @@ view Onward() {
       <Icon name={icons.arrow_right}/>
     </button>
   } else {
-    <button class="primary" on.click={asking.begin(game.deal())}>
+    <button class="primary" on.click={asking.begin(navigation.deal())}>
       "A new day"
       <Icon name={icons.dices}/>
     </button>

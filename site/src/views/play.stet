@@ -1,5 +1,6 @@
 // The screen on which a day is played.
 import ../game
+import ../playback
 import ./controls { BackButton, Controls }
 import ./ledger { Ledger }
 import ./radio { Radio }
@@ -23,7 +24,7 @@ pub view Play() {
         <ToursAtHand/>
         <div class="vents"><Vent geyser={:heron}/><Vent geyser={:wren}/></div>
       </div>
-      <Timeline follows_drags={true} on.move={game.obey(value)}/>
+      <Timeline follows_drags={true} on.move={playback.obey(value)}/>
       <aside><Tours/><Ledger basin={game.day.basin}/></aside>
     </main>
   </div>

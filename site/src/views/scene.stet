@@ -8,6 +8,7 @@ import ../draw/stage { frame }
 import ../draw/wishes { draw_promise }
 import ../game
 import ../hand
+import ../playback
 
 pub view Scene() {
   <canvas
@@ -30,7 +31,14 @@ fn animate(canvas: HTMLCanvasElement) {
     pose.ease(game.day.basin, hand.held, now - seconds)
     seconds = now
     pen = pen_for(canvas) else return
-    shot = Shot { plan: game.plan, film: game.day.film, tick: game.tick_showing(), seconds, pose }
+    shot = Shot {
+      plan: game.plan,
+      film: game.day.film,
+      tick: playback.tick_showing(),
+      seconds,
+      pose,
+    }
+
     frame(pen, whole_scene, bounds => {
       draw_cutaway(pen, bounds, shot, game.day.basin)
       if hand.held is some(geyser) and game.promised_height is some(meters) {

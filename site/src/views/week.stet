@@ -1,6 +1,6 @@
 // The first screen, where a day is chosen.
 import icons { Icon }
-import ../game
+import ../navigation
 import ../records
 import ../rules/kept { Choice }
 import ../rules/week { Weekday }
@@ -25,7 +25,7 @@ pub view Week() {
           <li><DayButton weekday={weekday}/><EveningButton weekday={weekday}/></li>
         }
         <li>
-          <button class="plain day season" on.click={asking.begin(game.deal())}>
+          <button class="plain day season" on.click={asking.begin(navigation.deal())}>
             <b id={title_id(none)}>"Open season"</b>
             <small>"A new day every time"</small>
             <Icon name={icons.dices}/>
@@ -40,7 +40,7 @@ pub view Week() {
 view ContinueButton(choice: Choice, now: Int) {
   live plan = choice.plan()
 
-  <button class="primary begin" on.click={game.open(:unfinished)}>
+  <button class="primary begin" on.click={navigation.open(:unfinished)}>
     <Icon name={icons.play}/>
     "Continue {@plan.title}, {@plan.clock(now)}"
   </button>
@@ -53,7 +53,7 @@ view BeginButton() {
     class="begin"
     class.primary={shelf.unfinished is none}
     on.click={asking.begin(
-      if @unplayed is some(weekday) { :weekday(weekday) } else { game.deal() }
+      if @unplayed is some(weekday) { :weekday(weekday) } else { navigation.deal() }
     )}
   >
     <Icon name={icons.play}/>
@@ -77,7 +77,7 @@ view EveningButton(weekday: Weekday?) {
     <button
       class="small see"
       aria-describedby={title_id(weekday)}
-      on.click={game.open(:evening(weekday))}
+      on.click={navigation.open(:evening(weekday))}
     >
       "See the evening"
     </button>
