@@ -24,3 +24,33 @@ test "a seed deals the day that it always has" {
     booking("The Night Nurses", 3, :together, 300, 345),
   ]
 }
+
+// A number that changes with any of a dealt day's weather, parties or rehearsed holds.
+fn fingerprint(seed: Int) -> Int {
+  Rehearsed { plan, coached, .. } = open_season(seed)
+  var numbers: List<Int> = [plan.opens, plan.weather.seed, plan.weather.inflow, plan.weather.fire]
+  for tour in plan.tours {
+    numbers.extend([tour.people, tour.arrives, tour.leaves])
+    numbers.extend(tour.name.bytes.map(byte => Int(byte)))
+    numbers.push(match tour.wish {
+      :tall(geyser, meters) => 100 * Int(geyser) + meters
+      :alternating => 1
+      :together => 2
+    })
+  }
+
+  numbers.extend(coached.holds.map(held => held.map(geyser => 1 + Int(geyser)) else 0))
+  fold(numbers)
+}
+
+fn fold(numbers: [Int]) -> Int {
+  var folded = 0
+  for number in numbers { folded = (folded * 31 + number) % 1_000_000_007 }
+  folded
+}
+
+// If this fails, kept days have changed. Undo the change, and leave the number as it is.
+test "a hundred seeds are dealt and rehearsed as they always have been" {
+  set_time_limit(120s)
+  expect fold(List.filled_by(100, seed => fingerprint(seed))) == 457_230_256
+}
