@@ -1,5 +1,5 @@
 // The ranger's coaching. It thinks about one party at a time, which is enough for the first two
-// days.
+// days. Nothing that's kept depends on it, since open season has its own rehearsal.stet.
 import ./day { Day, plumes, ticks_per_minute }
 import ./forecast { height_if_released }
 import ./geyser { Geyser }
@@ -37,14 +37,6 @@ pub proof fn a_call_for_both_is_kept(tours: [Tour], day: Day, tour: Tour, later:
     prove foreseen.film == later.film[..foreseen.now()]
     a_wish_stays_granted(tour, later.film, foreseen.now())
   }
-}
-
-// How a day of open season is rehearsed, which is as the ranger says, but without looking ahead for
-// both together. A kept day has only its seed, so what this holds must never change.
-pub fn rehearsed_hold(tours: [Tour], day: Day) -> Geyser? {
-  tour = try next_party(tours, day)
-  if could_join_wren(tour, day) and day.basin.chambers.heron.is_ready() { return none }
-  for_party(tour, day).vent()
 }
 
 fn next_party(tours: [Tour], day: Day) -> Tour? {

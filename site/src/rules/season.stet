@@ -1,8 +1,10 @@
 // Days without end. Parties are booked at random, the day is rehearsed, and only the parties that
 // the rehearsal pleased are kept. So a perfect day is always possible.
+//
+// A kept day has only its seed, so what a seed deals must never change, here or in rehearsal.stet.
 import random
-import ./advice { rehearsed_hold }
 import ./day { Day, ticks_per_minute }
+import ./rehearsal { rehearsed_hold }
 import ./tour { Tour }
 import ./weather { Weather }
 import ./week { Plan, booking }
