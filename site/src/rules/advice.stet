@@ -1,10 +1,11 @@
 // The ranger's coaching. It thinks about one party at a time, which is enough for the first two
 // days. Nothing that's kept depends on it, since open season has its own rehearsal.stet.
-import ./day { Day, plumes, ticks_per_minute }
+import ./day { Day, ticks_per_minute }
 import ./forecast { height_if_released }
 import ./geyser { Geyser }
-import ./tour { Tour, a_wish_stays_granted }
-import ./wish { has_played_alone, sight_of }
+import ./joining { chance_to_join, joining_now_grants_the_wish }
+import ./tour { Tour }
+import ./wish { has_played_alone }
 
 // `wait` is a hold whose reason is given even once the hand is there.
 pub type Step =
@@ -19,7 +20,7 @@ const lead_for_pair = 50 * ticks_per_minute
 
 pub fn next_step(tours: [Tour], day: Day) -> Step {
   tour = next_party(tours, day) else return :rest("That's everyone for today.")
-  if could_join_wren(tour, day) { for_joining_wren(tour, day) } else { for_party(tour, day) }
+  for_party(tour, day)
 }
 
 // `later` is the same day, played on with both vents open until the party has left. If the ranger
@@ -32,11 +33,7 @@ pub proof fn a_call_for_both_is_kept(tours: [Tour], day: Day, tour: Tour, later:
 
   claim if next_step(tours, day) returns :release(_) { tour.is_granted(later.film) }
 
-  if next_step(tours, day) returns :release(_) {
-    spec foreseen = left_open(day, tour.leaves, stops_at_lull: true)
-    prove foreseen.film == later.film[..foreseen.now()]
-    a_wish_stays_granted(tour, later.film, foreseen.now())
-  }
+  joining_now_grants_the_wish(tour, day, later)
 }
 
 fn next_party(tours: [Tour], day: Day) -> Tour? {
@@ -51,7 +48,7 @@ fn for_party(tour: Tour, day: Day) -> Step {
 
   match tour.wish {
     :tall(geyser, meters) => for_height(tour, day, geyser, meters)
-    :together => for_together(day)
+    :together => for_together(tour, day)
     :alternating => for_alternating(tour, day)
   }
 }
@@ -69,64 +66,19 @@ fn for_height(tour: Tour, day: Day, geyser: Geyser, meters: Int) -> Step {
   )
 }
 
-fn for_together(day: Day) -> Step {
+fn for_together(tour: Tour, day: Day) -> Step {
   if day.basin.chambers.heron.is_erupting() { return :rest("Let Heron play.") }
-  :hold(
-    :heron,
-    "It will wait, and once it boils, its hot water can hurry Wren.",
-    "Wren erupts in front of them",
-  )
-}
-
-// Whether Wren is up alone, in front of a party that wants both.
-fn could_join_wren(tour: Tour, day: Day) -> Bool {
-  tour.wish == :together
-    and tour.is_present(day.now())
-    and sight_of(plumes(day.basin)) == :only(:wren)
-}
-
-fn for_joining_wren(tour: Tour, day: Day) -> Step {
-  if is_time_to_join(tour, day) { return :release("Wren is up, and they want both.") }
-  if will_be_time_to_join(tour, day) or tour.is_granted(left_open(day, tour.leaves).film) {
-    return :wait(:heron, "Wren is up, but this isn't the moment.")
+  match chance_to_join(tour, day) {
+    some(:now) => :release("Wren is up, and they want both.")
+    some(:not_yet) => :wait(:heron, "Wren is up, but this isn't the moment.")
+    some(:too_late) =>
+      :wait(:heron, "Wren is up, but it's too late for three minutes of both from this eruption.")
+    none => :hold(
+      :heron,
+      "It will wait, and once it boils, its hot water can hurry Wren.",
+      "Wren erupts in front of them",
+    )
   }
-
-  :wait(:heron, "Wren is up, but it's too late for three minutes of both from this eruption.")
-}
-
-// The wish has to come before a lull, since in one the ranger would ask for another hold.
-fn is_time_to_join(tour: Tour, day: Day) -> Bool {
-  tour.is_granted(left_open(day, tour.leaves, stops_at_lull: true).film)
-}
-
-// Whether that time comes while Wren is still up, if Heron is held until then.
-fn will_be_time_to_join(tour: Tour, take day: Day) -> Bool {
-  while not day.is_over() {
-    day.step(:heron)
-    if not could_join_wren(tour, day) { break }
-    if is_time_to_join(tour, day) { return true }
-  }
-
-  false
-}
-
-// The day as it will really go on if nothing more is held.
-fn left_open(day: Day, until: Int, stops_at_lull: Bool = false) -> Day {
-  claim result.weather == day.weather and day.now() <= result.now() <= max(day.now(), until)
-  claim result.holds[..day.now()] == day.holds
-  claim every tick in day.now()..result.now() { result.holds[tick] is none }
-
-  var later = day
-  for tick in day.now()..min(until, day.length) {
-    invariant later.weather == day.weather and later.length == day.length and later.now() == tick
-    invariant later.holds[..day.now()] == day.holds
-    invariant every past in day.now()..tick { later.holds[past] is none }
-
-    if stops_at_lull and sight_of(plumes(later.basin)) == :nothing { break }
-    later.step(none)
-  }
-
-  later
 }
 
 fn for_alternating(tour: Tour, day: Day) -> Step {
