@@ -3,7 +3,7 @@ import browser
 import ../rules/attempt { Attempt }
 import ../rules/day { ticks_per_minute }
 import ../rules/geyser { Geyser }
-import ../rules/progress { standing_of }
+import ../rules/standing { standing_of }
 import ../rules/week { Plan }
 import ../rules/wish { Frame }
 import ./color { Color, cream, ink, rgb }

@@ -1,11 +1,13 @@
 // The ranger's log, written up from the day's film.
 import ./day { Day, ticks_per_minute }
+import ./durations { span }
 import ./eruption { Eruption, eruptions }
 import ./geyser { Geyser }
-import ./progress { describe_miss, span, tallest }
+import ./miss_words { describe_miss }
 import ./tour { Tour }
+import ./visit_words { describe_glimpse, describe_wish }
 import ./week { Plan }
-import ./wish { Frame, Wish }
+import ./wish { Frame }
 
 pub data Entry { tick: Int, words: Text }
 
@@ -50,25 +52,9 @@ fn visit_entry(plan: Plan, tour: Tour, film: [Frame]) -> Entry {
     :saw_nothing => "Not a drop in {span(tour.leaves - tour.arrives)}."
   }
 
-  var words = "{tour.name} came for {hope(tour.wish)}. {outcome}"
+  var words = "{tour.name} came for {describe_wish(tour.wish).in_a_sentence}. {outcome}"
   if describe_miss(plan, tour, film) is some(line) { words.add(" {line}") }
   Entry { tick: tour.arrives, words }
-}
-
-fn hope(wish: Wish) -> Text {
-  match wish {
-    :tall(geyser, meters) => "{geyser.title} at {meters} m"
-    :alternating => "one and then the other"
-    :together => "both together"
-  }
-}
-
-// Such as "Heron at 31 m and Wren at 20 m".
-pub fn describe_glimpse(seen: [Frame]) -> Text {
-  Geyser.all
-    .filter(geyser => tallest(geyser, seen) > 0)
-    .map(geyser => "{geyser.title} at {tallest(geyser, seen)} m")
-    .join(" and ")
 }
 
 fn hold_entry(holds: [Geyser?]) -> Entry? {

@@ -1,9 +1,9 @@
 // What a party photographs and writes home. Both come only from the frames that it saw.
+import ./durations { span }
 import ./geyser { Geyser }
-import ./log { describe_glimpse }
-import ./progress { span, tallest }
 import ./tour { Tour }
-import ./wish { Frame, Wish, completes, has_lasted, latest_turn, sight_of }
+import ./visit_words { describe_glimpse }
+import ./wish { Frame, Wish, completes, has_lasted, latest_turn, sight_of, tallest }
 
 // The ticks at which the pictures were taken. A pair that took turns gets a picture each.
 pub fn photographs(tour: Tour, film: [Frame]) -> List<Int> {

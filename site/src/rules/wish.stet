@@ -26,6 +26,17 @@ pub fn sight_of(frame: Frame) -> Sight {
   }
 }
 
+pub fn tallest(geyser: Geyser, seen: [Frame]) -> Int {
+  claim every frame in seen { frame.of(geyser) <= result }
+  claim if seen.is_empty() {
+    result == 0
+  } else {
+    any frame in seen { frame.of(geyser) == result }
+  }
+
+  seen.map(frame => frame.of(geyser)).max() else 0
+}
+
 // The wishes in plain terms: each is true of the frame that completes it.
 pub spec fn completes(wish: Wish, seen: [Frame], at: Int) -> Bool {
   match wish {

@@ -2,9 +2,9 @@
 import fields
 import extra/data_table
 import ../game
+import ../rules/durations { span }
 import ../rules/eruption { Eruption, eruptions }
 import ../rules/log { witnesses }
-import ../rules/progress { span }
 import ./prose { Prose }
 
 pub data Row { began: Int, geyser: Text, meters: Int, ticks: Int, seen_by: Text }

@@ -4,7 +4,8 @@ import ../helpers {
   wait_until,
 }
 import ../rules/day { ticks_per_minute }
-import ../rules/progress { describe_wish, span }
+import ../rules/durations { span }
+import ../rules/visit_words { describe_wish }
 import ../rules/week { Plan, Weekday }
 
 with test_tabs
@@ -62,10 +63,10 @@ test "a phone shows the controls and both of Friday's first parties without scro
 fn parties_to_show(plan: Plan, now: Int) -> List<(Text, Text)> {
   present = plan.tours.filter(tour => tour.arrives <= now < tour.leaves)
   if present.is_empty() and plan.tours.first_where(tour => now < tour.arrives) is some(next) {
-    return [(describe_wish(next.wish), "Due in {span(next.arrives - now)}")]
+    return [(describe_wish(next.wish).alone, "Due in {span(next.arrives - now)}")]
   }
 
-  present.map(tour => (describe_wish(tour.wish), "Here for {span(tour.leaves - now)}"))
+  present.map(tour => (describe_wish(tour.wish).alone, "Here for {span(tour.leaves - now)}"))
 }
 
 fn expect_all_in_view(tab: BrowserTab, plan: Plan) {

@@ -5,9 +5,10 @@ import ../draw/pen { Pen }
 import ../draw/photograph { draw_postcard }
 import ../game
 import ../rules/day { ticks_per_minute }
+import ../rules/miss_words { describe_miss }
 import ../rules/postcard { message, photographs }
-import ../rules/progress { describe_miss, describe_wish }
 import ../rules/tour { Tour }
+import ../rules/visit_words { describe_wish }
 import ./asking
 import ./prose { Prose }
 
@@ -46,7 +47,7 @@ view Postcard(index: Int, tour: Tour) {
       </span>
       <p class="sender">
         <b id="sender-{index}">{tour.name}</b>
-        <small><Prose words="Wished for: {describe_wish(tour.wish)}"/></small>
+        <small><Prose words="Wished for: {describe_wish(tour.wish).alone}"/></small>
       </p>
       <button
         class="ghost icon"

@@ -1,8 +1,9 @@
 // The day's bookings, and how each visit is going.
 import icons { Icon }
 import ../game
-import ../rules/progress { at_hand, describe_countdown, describe_visit, describe_wish, standing_of }
+import ../rules/standing { at_hand, standing_of }
 import ../rules/tour { Tour }
+import ../rules/visit_words { describe_countdown, describe_visit, describe_wish }
 import ./prose { Prose }
 
 pub view Tours() {
@@ -41,7 +42,7 @@ view Booking(tour: Tour, party: Str, visit: Str) {
   <li class="tour {@standing.name}">
     <span class="sign"><Sign tour={tour} is_granted={@standing == :granted}/></span>
     <div>
-      <b class="wish"><Prose words={describe_wish(tour.wish)}/></b>
+      <b class="wish"><Prose words={describe_wish(tour.wish).alone}/></b>
       <span class="party"><Prose words={party}/></span>
       <span class="visit"><Prose words={visit}/></span>
     </div>
