@@ -10,16 +10,35 @@ const prefix = "day/"
 const places: List<Place> =
   [Place.unfinished, :evening(none)] + Weekday.all.map(weekday => Place.evening(weekday))
 
-var days = Map<Place, KeptDay>()
+// What this tab knows of a place. A day that the browser wouldn't save stays here for as long as
+// the browser still has `in_place_of`.
+type Contents =
+  | empty
+  | saved(day: KeptDay, text: Text)
+  | unsaved(day: KeptDay?, in_place_of: Text?)
+  | damaged
 
-// What the browser had when this tab last looked. While that's unchanged, a day that it wouldn't
-// save stays in `days`.
-var texts = Map<Place, Text>()
-var unsaved = Set<Place>()
+var contents = Map.of(places, place => (place, Contents.empty))
 
 pub live unfinished = day_in(:unfinished)
+live has_unsaved = @contents.any((_, known) => known is :unsaved(_, _))
 
-pub fn day_in(place: Place) -> KeptDay? { @days.get(place) }
+pub fn day_in(place: Place) -> KeptDay? {
+  match @contents[place] {
+    :saved(day, _) => day
+    :unsaved(day, _) => day
+    :empty | :damaged => none
+  }
+}
+
+// What the browser had when this tab last looked. Damaged text doesn't count until it's dropped.
+fn last_seen(place: Place) -> Text? {
+  match @contents[place] {
+    :saved(_, text) => text
+    :unsaved(_, text) => text
+    :empty | :damaged => none
+  }
+}
 
 fn key_of(place: Place) -> Text {
   match place {
@@ -40,53 +59,48 @@ fn name_of(place: Place) -> Text {
 task read_at_opening { read_again() }
 
 // What can't be read isn't dropped here, where nobody may be looking to be told.
-live other_tabs =
-  storage.watch(prefix, on.outside_change: for place in places { _ = take_in(place) })
+live other_tabs = storage.watch(prefix, on.outside_change: for place in places { take_in(place) })
 
 // A tab that was asleep may have missed what another saved, so this comes before any decision.
 pub fn read_again() {
   for place in places {
-    if not take_in(place) { drop(place) }
+    take_in(place)
+    if @contents[place] is :damaged { drop(place) }
   }
 }
 
-// Returns false if what's saved in that place can't be read.
-fn take_in(place: Place) -> Bool {
+fn take_in(place: Place) {
   text = Storage.get(:local, key_of(place))
-  if text == @texts.get(place) { return true }
-  day = if text is some(saved) { read_day(place, saved) } else { none }
-  is_readable = text is none or day is not none
-  store(edit @days, place, day)
-  store(edit @texts, place, if is_readable { text } else { none })
-  _ = @unsaved.swap_remove(place)
-  is_readable
+  if @contents[place] is :damaged or text != last_seen(place) {
+    @contents[place] = contents_of(place, text)
+  }
+}
+
+fn contents_of(place: Place, found: Text?) -> Contents {
+  text = found else return :empty
+  if read_day(place, text) is some(day) { :saved(day, text) } else { :damaged }
 }
 
 fn drop(place: Place) {
   // If the browser won't remove it, it still isn't complained of twice.
-  store(edit @texts, place, Storage.get(:local, key_of(place)))
-  put(place, none)
+  clear(place, Storage.get(:local, key_of(place)))
   toasts.show("{name_of(place)} couldn't be read, so it was dropped.", kind: :warning, duration: 0s)
 }
 
-fn put(place: Place, day: read KeptDay?) {
-  store(edit @days, place, day)
-  text = if day is some(kept) { some(write_day(kept)) } else { none }
-  if Storage.set(:local, key_of(place), text) {
-    store(edit @texts, place, text)
-    _ = @unsaved.swap_remove(place)
-  } else {
-    @unsaved.add(place)
-  }
+fn clear(place: Place, in_place_of: Text?) {
+  is_removed = Storage.set(:local, key_of(place), none)
+  @contents[place] = if is_removed { :empty } else { :unsaved(none, in_place_of) }
 }
 
-fn store<T>(edit map: Map<Place, T>, place: Place, take value: T?) {
-  if take value is some(it) { map[place] = it } else { _ = map.swap_remove(place) }
+fn put(place: Place, day: KeptDay) {
+  text = write_day(day)
+  is_saved = Storage.set(:local, key_of(place), text)
+  @contents[place] = if is_saved { :saved(day, text) } else { :unsaved(day, last_seen(place)) }
 }
 
 // The warning goes when it's dismissed, or when the browser saves again.
 task warn_while_unsaved {
-  run while not @unsaved.is_empty() or records.is_unsaved
+  run while @has_unsaved or records.is_unsaved
 
   _ = await toasts.show_with_button(
     "This browser won't save. You can play on, but a reload will lose this day.",
@@ -107,5 +121,5 @@ pub fn keep_evening(day: KeptDay) {
 // If another tab has played since, its day stays.
 pub fn forget_unfinished(day: KeptDay) {
   read_again()
-  if @unfinished == day { put(:unfinished, none) }
+  if @unfinished == day { clear(:unfinished, last_seen(:unfinished)) }
 }

@@ -256,6 +256,15 @@ test "an evening that can't be read, or is another day's, is dropped alone" {
   expect tab.stored_keys(:local) == ["day/monday", "records"]
 }
 
+test "an idle tab deletes nothing, and says nothing of damage that has gone when it next looks" {
+  tab = open_after_monday()
+  tab.store(:local, "day/monday", "damaged")
+  expect tab.count("See the evening") == 0 and tab.stored(:local, "day/monday") == "damaged"
+  tab.store(:local, "day/monday", none, is_heard: each(true, false))
+  tab.click("Begin Tuesday")
+  expect warnings(tab) == []
+}
+
 test "if the browser won't save, the page says so once, and has its days until it's reloaded" {
   set_time_limit(120s)
   tab = open_monday()
