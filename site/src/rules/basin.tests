@@ -127,7 +127,7 @@ test "whatever is held, the water stays liquid and the plumes stay in the pictur
       tick += 1
       for chamber in [basin.chambers.heron, basin.chambers.wren] {
         expect 70 * degree < chamber.water.temperature < 140 * degree
-        expect chamber.plume <= 54
+        expect chamber.plume <= 53
       }
     }
   }
@@ -142,5 +142,5 @@ test "a long hold over hot rock and a low spring stays in the picture too" {
     highest = max(highest, basin.chambers.heron.plume)
   }
 
-  expect 50 < highest <= 54
+  expect 50 < highest <= 53
 }
