@@ -1,6 +1,14 @@
 import ./day { Day, ticks_per_minute }
-import ./geyser { Geyser }
+import ./geyser { Geyser, Pair }
 import ./week { Plan, Weekday }
+import ./wish { Frame }
+
+// A number of ticks, and then Heron's and Wren's heights.
+pub type Run = (Int, Int, Int)
+
+pub fn film_of(runs: [Run]) -> List<Frame> {
+  runs.flat_map(((ticks, heron, wren)) => List.filled(ticks, Pair { heron, wren }))
+}
 
 // A vent that's held between two times, in minutes after the park opens.
 pub type Hold = (Geyser, Int, Int)

@@ -1,14 +1,9 @@
 import ./eruption { eruptions }
-import ./geyser { Pair }
+import ./helpers { Run, film_of }
 import ./wish { Wish }
 
-// Each run is a number of ticks, and then Heron's and Wren's heights.
-fn film_of(runs: [(Int, Int, Int)]) -> List<Frame> {
-  runs.flat_map(((ticks, heron, wren)) => List.filled(ticks, Pair { heron, wren }))
-}
-
 // A visit of just these runs, in the middle of a spectacular show.
-fn miss(wish: Wish, runs: [(Int, Int, Int)]) -> Miss? {
+fn miss(wish: Wish, runs: [Run]) -> Miss? {
   (seen, show) = (film_of(runs), film_of([(100, 50, 50)]))
   tour = Tour { name: "Scouts", people: 5, wish, arrives: 100, leaves: 100 + seen.size }
   miss_of(tour, show + seen + show)
@@ -74,7 +69,8 @@ fn stretches(sight: Sight, seen: [Frame]) -> List<Stretch> {
 
 fn longest_of(all: [Stretch]) -> Stretch? { all.min_by(one => (-one.ticks, one.began)) }
 
-// The rules in the ticket's own steps. Its eruptions are those of the evening's table.
+// README.md's rules for a missed wish, step by step. Its eruptions are those of the evening's
+// table.
 fn plain_miss(wish: Wish, seen: [Frame]) -> Miss? {
   if wish.granted_at(seen) is not none or eruptions(seen).is_empty() { return none }
   overlaps = stretches(:both, seen)
@@ -107,7 +103,7 @@ test "agrees with a plain model" (
   first: (Ticks, Meters, Meters),
   rest: List<(Ticks, Meters, Meters)>,
 ) {
-  runs: List<(Int, Int, Int)> =
+  runs: List<Run> =
     ([first] + rest).map(((ticks, heron, wren)) => (Int(ticks), Int(heron), Int(wren)))
   for wish in [Wish.tall(:heron, 3), Wish.tall(:wren, 2), Wish.together, Wish.alternating] {
     expect miss(wish, runs) == plain_miss(wish, film_of(runs))

@@ -1,9 +1,8 @@
-import ./geyser { Pair }
+import ./helpers { Run, film_of }
 
 // A visit from the tick 100 until 200, after a spectacular show that it missed.
-fn card(wish: Wish, stretches: [(Int, Int, Int)]) -> (List<Int>, Text) {
-  show = [(100, 60, 60)] + stretches + [(200, 0, 0)]
-  film = show.flat_map(((ticks, heron, wren)) => List.filled(ticks, Pair { heron, wren }))
+fn card(wish: Wish, runs: [Run]) -> (List<Int>, Text) {
+  film = film_of([(100, 60, 60)] + runs + [(200, 0, 0)])
   tour = Tour { name: "Scouts", people: 3, wish, arrives: 100, leaves: 200 }
   (photographs(tour, film), message(tour, film, 0))
 }

@@ -1,11 +1,9 @@
-import ./geyser { Pair }
+import ./helpers { Run, film_of }
 import ./week { Weekday }
 
-// Each stretch is a number of ticks, and then Heron's and Wren's heights.
-fn visit(wish: Wish, stretches: [(Int, Int, Int)]) -> Text {
-  film = stretches.flat_map(((ticks, heron, wren)) => List.filled(ticks, Pair { heron, wren }))
+fn visit(wish: Wish, runs: [Run]) -> Text {
   tour = Tour { name: "Scouts", people: 5, wish, arrives: 400, leaves: 500 }
-  describe_visit(Weekday.monday.plan(), tour, film)
+  describe_visit(Weekday.monday.plan(), tour, film_of(runs))
 }
 
 test "a visit is counted down to, counted through, and then judged" {
