@@ -1,21 +1,42 @@
 import browser
-import test_tabs { BrowserTab, TestColor, css, in_row, open_blank_tab, open_tab, wait }
+import test_tabs { BrowserTab, TestColor, css, in_row, open_blank_tab, wait }
 import ./draw/lettering { Lettering }
 import ./rules/attempt { Attempt }
 import ./rules/geyser { Geyser }
 import ./rules/helpers { Hold, play }
 import ./rules/kept { Choice, KeptDay, write_day }
 
-pub fn open_monday() -> BrowserTab { open_day("Begin Monday") }
+pub table Device | width: Int | height: Int | has_touch: Bool {
+  desktop        | 1280       | 800         | false
+  phone          | 390        | 750         | true
+}
 
-// A tab on the day that a button begins, before the park has opened. It draws one frame for each
-// minute in the park.
-pub fn open_day(button: Str) -> BrowserTab {
-  tab = open_tab("/")
-  tab.resize(1280, 800)
+// A key in the browser's storage, and its text.
+pub type Stored = (Text, Text)
+
+// The first screen, in a tab that draws one frame for each minute in the park.
+pub fn open_page(device: Device = :desktop, stored: [Stored] = []) -> BrowserTab {
+  tab = open_blank_tab()
+  if device.has_touch { tab.add_touch_screen() }
+  for (key, text) in stored { tab.store(:local, key, text) }
+  tab.visit("/")
+  tab.resize(device.width, device.height)
   tab.set_frame_rate(4)
+  tab
+}
+
+// A tab on the day that a button of the first screen leads to.
+pub fn open_day(button: Str, device: Device = :desktop, stored: [Stored] = []) -> BrowserTab {
+  tab = open_page(device: device, stored: stored)
   tab.click(button)
   tab
+}
+
+pub fn open_monday() -> BrowserTab { open_day("Begin Monday") }
+
+pub fn continue_from(unfinished: Text, device: Device = :desktop) -> BrowserTab {
+  stored: List<Stored> = [("day/unfinished", unfinished)]
+  open_day(css("button", showing: "Continue"), device: device, stored: stored)
 }
 
 pub fn clock(tab: BrowserTab) -> Text { tab.texts(css(".clock")).join("") }
@@ -70,14 +91,27 @@ pub fn open_monday_morning() -> BrowserTab {
   tab
 }
 
-// The place across Monday's chart of a time. Its 360 minutes run between margins of 60 and 18.
-pub fn chart_x(tab: BrowserTab, time: Str) -> F64 {
-  width = tab.bounding_box(css("#timeline")).width
-  60.0 + (width - 78.0) * F64(minute_of(time) - 9 * 60) / 360.0
+pub const chart = css("#timeline")
+
+// The place across the chart of a minute of the day, which runs between margins of 60 and 18
+// pixels.
+pub fn x_of_minute(tab: BrowserTab, minute: Int, minutes_open: Int = 360) -> F64 {
+  (left, right) = (60.0, tab.bounding_box(chart).width - 18.0)
+  left + (right - left) * F64(minute) / F64(minutes_open)
 }
 
+// The place across Monday's chart of a time.
+pub fn chart_x(tab: BrowserTab, time: Str) -> F64 { x_of_minute(tab, minute_of(time) - 9 * 60) }
+
+// The color on Monday's chart at a minute of the day. The line is 58 pixels from the top.
+pub fn chart_color(tab: BrowserTab, minute: Int, above_line: F64) -> TestColor {
+  tab.color_at(chart, x_of_minute(tab, minute), 58.0 - above_line)
+}
+
+pub const wren_color = TestColor { r: 0xff, g: 0xa9, b: 0x87, a: 255 }
+
 pub fn press_chart(tab: BrowserTab, time: Str) {
-  tab.point_at(css("#timeline"), chart_x(tab, time), 50.0)
+  tab.point_at(chart, chart_x(tab, time), 50.0)
   tab.pointer_down()
   tab.pointer_up()
 }
@@ -117,26 +151,9 @@ pub fn saved_day(choice: Choice, holds: [Hold], minutes: Int) -> Text {
   write_day(KeptDay.of(choice, Attempt(play(choice.plan(), holds, minutes: minutes))))
 }
 
-// The first screen, after a Monday on which every wish was granted.
-pub fn open_after_monday() -> BrowserTab {
-  tab = open_blank_tab()
-  tab.add_touch_screen()
-  tab.store(:local, "records", `{"best":{"monday":3}}`)
-  tab.store(:local, "day/monday", saved_monday([(Geyser.wren, 0, 72)]))
-  tab.visit("/")
-  tab.set_frame_rate(4)
-  tab
-}
-
-// The first screen on a phone, where these days have been saved under these keys.
-pub fn open_phone(days: [(Str, Str)]) -> BrowserTab {
-  tab = open_blank_tab()
-  tab.add_touch_screen()
-  for (key, text) in days { tab.store(:local, key, text) }
-  tab.visit("/")
-  tab.resize(390, 750)
-  tab.set_frame_rate(4)
-  tab
+// What's stored after a Monday on which every wish was granted.
+pub fn after_monday() -> List<Stored> {
+  [("records", `{"best":{"monday":3}}`), ("day/monday", saved_monday([(Geyser.wren, 0, 72)]))]
 }
 
 // All that the browser has saved.

@@ -1,8 +1,8 @@
-import test_tabs { BrowserTab, css, in_row, open_tab, role, wait }
+import test_tabs { BrowserTab, css, in_row, role, wait }
 import ./helpers {
-  clock, finish_day, granted_at, saved_monday, held_vents, open_after_monday, open_monday_evening,
-  play_into_friday, press_chart, see_the_evening, stars, minute_of, offer, open_day, open_monday,
-  open_monday_morning, open_phone, saved, saved_day, totals, wait_until,
+  after_monday, chart, clock, continue_from, finish_day, granted_at, held_vents, minute_of, offer,
+  open_day, open_monday, open_monday_evening, open_monday_morning, open_page, play_into_friday,
+  press_chart, saved, saved_day, saved_monday, see_the_evening, stars, totals, wait_until,
 }
 
 with test_tabs
@@ -118,7 +118,7 @@ test "beginning any day asks before it forgets the unfinished one" {
 // All the evening's words, and some pixels of its chart and of each postcard.
 fn evening(tab: BrowserTab) -> (Text, List<test_tabs.TestColor>) {
   wait(1s)
-  var colors = List.filled_by(20, i => tab.color_at(css("#timeline"), 80.0 + 50.0 * F64(i), 61.0))
+  var colors = List.filled_by(20, i => tab.color_at(chart, 80.0 + 50.0 * F64(i), 61.0))
   for card in 0..tab.count(css(".postcard")) {
     for x in [60.0, 180.0, 260.0] { colors.push(tab.color_at(css("#postcard-{card}"), x, 150.0)) }
   }
@@ -153,14 +153,14 @@ test "a worse try, though it's later, costs neither the stars nor the kept eveni
 
 test "looking at a kept evening changes nothing, and each way out of it into a day asks" {
   set_time_limit(120s)
-  tab = open_after_monday()
+  tab = open_page(stored: after_monday())
   tab.store(:local, "day/monday", saved_monday([]))
   play_into_friday(tab)
   before = saved(tab)
   tab.click("Choose a day")
   see_the_evening(tab, "Monday")
   retry = in_row("Pine Creek School", "Try this visit again")
-  decline(tab, ["Play it again", "On to Tuesday", retry, css("#timeline")])
+  decline(tab, ["Play it again", "On to Tuesday", retry, chart])
   tab.hide()
   tab.show()
   tab.click("Choose a day")
@@ -206,8 +206,7 @@ test "a day of open season comes back with its parties, and so does its evening"
 
 test "stars from before evenings were kept stay, and don't keep an evening out" {
   set_time_limit(120s)
-  tab = open_tab("/")
-  tab.set_frame_rate(4)
+  tab = open_page()
   tab.store(:local, "records", `{"best":{"tuesday":4}}`)
   tab.store(:local, "muted", "true")
   tab.reload()
@@ -228,7 +227,7 @@ fn warnings(tab: BrowserTab) -> List<Text> {
 
 test "an unfinished day that runs past closing is dropped alone, and that's said once" {
   set_time_limit(120s)
-  tab = open_after_monday()
+  tab = open_page(stored: after_monday())
   play_into_friday(tab)
   friday = tab.stored(:local, "day/unfinished") else panic("it's saved")
   damaged = friday.replace(`"holds":[`, `"holds":[` + "null,".repeat(2000))
@@ -243,7 +242,7 @@ test "an unfinished day that runs past closing is dropped alone, and that's said
 }
 
 test "an evening that can't be read, or is another day's, is dropped alone" {
-  tab = open_after_monday()
+  tab = open_page(stored: after_monday())
   tab.store(:local, "day/tuesday", saved_monday([]))
   tab.store(:local, "day/open-season", `{"choice":`)
   tab.click("Begin Tuesday")
@@ -257,7 +256,7 @@ test "an evening that can't be read, or is another day's, is dropped alone" {
 }
 
 test "an idle tab deletes nothing, and says nothing of damage that has gone when it next looks" {
-  tab = open_after_monday()
+  tab = open_page(stored: after_monday())
   tab.store(:local, "day/monday", "damaged")
   expect tab.count("See the evening") == 0 and tab.stored(:local, "day/monday") == "damaged"
   tab.store(:local, "day/monday", none, is_heard: each(true, false))
@@ -339,8 +338,7 @@ test "with two tabs running at once, the unfinished day is the one that was play
   set_time_limit(120s)
   first = play_elsewhere("monday")
   second = play_elsewhere("tuesday")
-  watcher = open_tab("/")
-  watcher.set_frame_rate(4)
+  watcher = open_page()
   wait_until(first, "9:22 am")
   first.click("Pause")
   wait_until(second, "8:31 am")
@@ -361,14 +359,6 @@ test "a worse evening doesn't replace a better one that this tab never heard of"
   expect tab.is_visible("Monday: 0 of 3 wishes granted")
   tab.click("Choose a day")
   expect tab.stored(:local, "day/monday") == better and stars(tab, "monday") == "3 of 3 stars"
-}
-
-fn continue_from(unfinished: Str) -> BrowserTab {
-  tab = open_tab("/")
-  tab.set_frame_rate(4)
-  tab.store(:local, "day/unfinished", unfinished)
-  tab.click(css("button", showing: "Continue"))
-  tab
 }
 
 test "two tabs that close the same Monday together keep the better evening" {
@@ -457,7 +447,10 @@ test "days of open season that were kept long ago open as they always have" {
   evening_text =
     season_text(0, [(`"wren"`, 310), ("null", 740), (`"heron"`, 500), ("null", 850)], 2400)
   day_text = season_text(5, [("null", 500), (`"wren"`, 320), ("null", 780)], 1500)
-  tab = open_phone([("day/open-season", evening_text), ("day/unfinished", day_text)])
+  tab = open_page(device: :phone, stored: [
+    ("day/open-season", evening_text),
+    ("day/unfinished", day_text),
+  ])
   see_the_evening(tab, "Open season")
   expect tab.texts(css(".log li", showing: "came for")) == [
     "12:00 pm The Choral Society came for Wren at 29 m. Got it at 12:02 pm.",

@@ -1,5 +1,5 @@
 import test_tabs { BrowserTab, css, role, wait }
-import ../helpers { clock, held_vents, open_monday, open_phone, saved_monday, wait_until }
+import ../helpers { clock, held_vents, open_monday, open_page, saved_monday, wait_until }
 
 with test_tabs
 
@@ -62,7 +62,7 @@ fn tap_with_second_finger(tab: BrowserTab, button: Str) {
 
 test "a second finger opens the park and pauses it, while the first holds a vent" {
   set_time_limit(120s)
-  tab = open_phone([])
+  tab = open_page(device: :phone)
   tab.tap("Begin Monday")
   tab.finger_down("Hold Wren", 40.0, 20.0)
   tap_with_second_finger(tab, "Open the park")
@@ -78,7 +78,10 @@ test "a second finger opens the park and pauses it, while the first holds a vent
 
 // Monday at 9:20 am, with somewhere to go in both directions.
 fn open_between_moves() -> BrowserTab {
-  tab = open_phone([("day/unfinished", saved_monday([], minutes: 35)), ("muted", "false")])
+  tab = open_page(device: :phone, stored: [
+    ("day/unfinished", saved_monday([], minutes: 35)),
+    ("muted", "false"),
+  ])
   tab.tap("Continue Monday, 9:35 am")
   tab.press("b")
   tab

@@ -1,7 +1,7 @@
-import test_tabs { BrowserTab, css, open_blank_tab, wait }
+import test_tabs { BrowserTab, css, wait }
 import ../helpers {
-  clock, held_vents, minute_of, open_after_monday, play_into_friday, see_the_evening, totals,
-  wait_until,
+  Device, after_monday, clock, held_vents, minute_of, open_day, open_page, play_into_friday,
+  see_the_evening, totals, wait_until,
 }
 import ../rules/day { ticks_per_minute }
 import ../rules/durations { span }
@@ -10,23 +10,12 @@ import ../rules/week { Plan, Weekday }
 
 with test_tabs
 
-const phone_width = 390
-const phone_height = 750
-
-fn open_on_phone(weekday: Weekday) -> BrowserTab {
-  tab = open_blank_tab()
-  tab.add_touch_screen()
-  tab.visit("/")
-  tab.resize(phone_width, phone_height)
-  tab.set_frame_rate(4)
-  tab.click(css(".{weekday.name}"))
-  tab
-}
+const phone = Device.phone
 
 // Whether some match is wholly in the window.
 fn is_in_view(tab: BrowserTab, target: Str) -> Bool {
   tab.bounding_boxes(target).any(box => {
-    0.0 <= box.x <= F64(phone_width) - box.width and 0.0 <= box.y <= F64(phone_height) - box.height
+    0.0 <= box.x <= F64(phone.width) - box.width and 0.0 <= box.y <= F64(phone.height) - box.height
   })
 }
 
@@ -50,7 +39,7 @@ fn shows_party(tab: BrowserTab, wish: Str, countdown: Str) -> Bool {
 
 test "a phone shows the controls and both of Friday's first parties without scrolling" {
   set_time_limit(120s)
-  tab = open_on_phone(:friday)
+  tab = open_day(css(".friday"), device: phone)
   tab.press("a")
   tab.click("Open the park")
   wait_until(tab, "12:44 pm")
@@ -80,7 +69,7 @@ test "all through every day, a phone shows what's needed to play, and nothing mo
   set_time_limit(120s)
   weekday = each(Weekday.all)
   plan = weekday.plan()
-  tab = open_on_phone(weekday)
+  tab = open_day(css(".{weekday.name}"), device: phone)
   expect_all_in_view(tab, plan)
   buttons = tab.bounding_boxes(css(".vent button"))
   tab.click("Open the park")
@@ -98,7 +87,7 @@ test "all through every day, a phone shows what's needed to play, and nothing mo
 }
 
 test "a party that has its wish keeps its countdown on a phone" {
-  tab = open_on_phone(:monday)
+  tab = open_day(css(".monday"), device: phone)
   tab.press("d")
   tab.click("Open the park")
   wait_until(tab, "10:12 am")
@@ -109,7 +98,7 @@ test "a party that has its wish keeps its countdown on a phone" {
 
 test "once the last party has left, a phone and the radio both say so" {
   set_time_limit(120s)
-  tab = open_on_phone(:monday)
+  tab = open_day(css(".monday"), device: phone)
   tab.click("Open the park")
   wait_until(tab, "2:44 pm")
   expect tab.texts(css(".at-hand li")) == ["One, then the other The Sketching Club Here for 1 min"]
@@ -122,8 +111,7 @@ test "once the last party has left, a phone and the radio both say so" {
 
 test "on a phone, Friday outlasts a reload, a declined Tuesday and a look at Monday's evening" {
   set_time_limit(120s)
-  tab = open_after_monday()
-  tab.resize(phone_width, phone_height)
+  tab = open_page(device: phone, stored: after_monday())
   play_into_friday(tab)
   tab.reload()
   expect is_in_view(tab, "Continue Friday, 12:44 pm")

@@ -1,8 +1,8 @@
-import test_tabs { BrowserTab, css, open_blank_tab, wait }
+import test_tabs { BrowserTab, css }
 import ../draw/lettering { Lettering }
 import ../helpers {
-  HeardLettering, finish_day, open_day, open_monday, open_monday_evening, press_chart, saved_monday,
-  see_the_evening, wait_until,
+  HeardLettering, finish_day, open_day, open_monday, open_monday_evening, open_page, press_chart,
+  saved_monday, see_the_evening, wait_until,
 }
 
 with test_tabs
@@ -200,10 +200,7 @@ test "the line is the same after a reload" {
 
 test "an evening that's already kept gets its lines, and a granted wish has none" {
   kept = saved_monday([(:wren, 80, 115)])
-  tab = open_blank_tab()
-  tab.store(:local, "records", `{"best":{"monday":2}}`)
-  tab.store(:local, "day/monday", kept)
-  tab.visit("/")
+  tab = open_page(stored: [("records", `{"best":{"monday":2}}`), ("day/monday", kept)])
   see_the_evening(tab, "Monday")
   expect tab.texts(css(".stamp")) == ["Missed", "Granted", "Granted"]
   expect closest(tab) == ["Wren didn't play.", "", ""] and tab.count(css(".closest")) == 1

@@ -1,5 +1,5 @@
 import test_tabs { BrowserTab, css, in_row, wait }
-import ../helpers { clock, open_monday, open_phone, saved_day, wait_until }
+import ../helpers { clock, open_day, open_monday, saved_day, wait_until }
 import ../rules/week { Weekday }
 
 with test_tabs
@@ -89,8 +89,8 @@ fn obey_radio(tab: BrowserTab) {
 
 test "following the ranger on another try at the Lindqvist twins grants their wish" {
   set_time_limit(120s)
-  tab = open_phone([("day/tuesday", saved_day(:weekday(:tuesday), [], 480))])
-  tab.click("See the evening")
+  tuesday = saved_day(:weekday(:tuesday), [], 480)
+  tab = open_day("See the evening", device: :phone, stored: [("day/tuesday", tuesday)])
   tab.click(in_row("The Lindqvist twins", "Try this visit again"))
   tab.click("Resume")
   while clock(tab) != "11:15 am" {

@@ -1,8 +1,9 @@
 import test_tabs { BrowserTab, TestColor, css, wait }
 import ../draw/lettering { Lettering }
 import ../helpers {
-  HeardLettering, chart_x, clock, has_mark, held_vents, open_day, open_monday, open_monday_morning,
-  offer, open_phone, press_chart, read_labels, saved, saved_monday, wait_until,
+  HeardLettering, after_monday, chart, chart_color, chart_x, clock, continue_from, has_mark,
+  held_vents, offer, open_day, open_monday, open_monday_morning, press_chart, read_labels, saved,
+  saved_monday, wait_until, wren_color, x_of_minute,
 }
 import ../rules/geyser { Geyser }
 import ../rules/helpers as rules
@@ -10,15 +11,8 @@ import ../rules/week { Weekday }
 
 with test_tabs
 
-// Monday's 360 minutes run between margins of 60 and 18 pixels, and the line is 58 from the top.
-fn color(tab: BrowserTab, minute: Int, above_line: F64) -> TestColor {
-  width = tab.bounding_box(css("#timeline")).width
-  tab.color_at(css("#timeline"), 60.0 + (width - 78.0) * F64(minute) / 360.0, 58.0 - above_line)
-}
-
-const heron = TestColor { r: 0x7f, g: 0xd4, b: 0xf0, a: 255 }
-const wren = TestColor { r: 0xff, g: 0xa9, b: 0x87, a: 255 }
-const hand = TestColor { r: 0x8f, g: 0x9d, b: 0xe0, a: 255 }
+const heron_color = TestColor { r: 0x7f, g: 0xd4, b: 0xf0, a: 255 }
+const hand_color = TestColor { r: 0x8f, g: 0x9d, b: 0xe0, a: 255 }
 const blank = TestColor { r: 0x21, g: 0x1a, b: 0x27, a: 255 }
 
 test "eruptions and holds are charted at their times, on their own sides of the line" {
@@ -29,25 +23,25 @@ test "eruptions and holds are charted at their times, on their own sides of the 
   wait_until(tab, "10:40 am")
 
   // Wren played from 9:38 to 9:52, and Heron from 10:05 to 10:23.
-  expect color(tab, 43, -6.0) == wren and color(tab, 43, 6.0) == blank
-  expect color(tab, 70, 12.0) == heron and color(tab, 30, -6.0) == blank
-  expect color(tab, 92, 3.0) == hand and color(tab, 92, -3.0) != hand
+  expect chart_color(tab, 43, -6.0) == wren_color and chart_color(tab, 43, 6.0) == blank
+  expect chart_color(tab, 70, 12.0) == heron_color and chart_color(tab, 30, -6.0) == blank
+  expect chart_color(tab, 92, 3.0) == hand_color and chart_color(tab, 92, -3.0) != hand_color
 }
 
 test "a visit is shaded from its arrival to its departure" {
   tab = open_monday()
   wait(1s)
-  expect [158, 162, 218, 222].map(minute => color(tab, minute, 30.0) == blank)
+  expect [158, 162, 218, 222].map(minute => chart_color(tab, minute, 30.0) == blank)
     == [true, false, false, true]
 }
 
 test "the forecast follows the hand, even before the park opens" {
   tab = open_monday()
   wait(1s)
-  expect color(tab, 52, -5.0).r > 70
+  expect chart_color(tab, 52, -5.0).r > 70
   tab.click("Hold Wren")
   wait(1s)
-  expect color(tab, 52, -5.0) == blank
+  expect chart_color(tab, 52, -5.0) == blank
 }
 
 test "the forecast is still charted in the afternoon" {
@@ -57,7 +51,7 @@ test "the forecast is still charted in the afternoon" {
   wait_until(tab, "12:20 pm")
 
   // No visit is shaded between 12:40 and 1:40, so only Heron's forecast can tint that.
-  expect color(tab, 232, 6.0).g > 50 and color(tab, 270, 6.0) == blank
+  expect chart_color(tab, 232, 6.0).g > 50 and chart_color(tab, 270, 6.0) == blank
 }
 
 test "a straining geyser says how high it would go, and then goes that high" {
@@ -71,16 +65,15 @@ test "a straining geyser says how high it would go, and then goes that high" {
   expect has_mark(tab, 205.0, 32)
   tab.click("Release Wren")
   wait_until(tab, "10:20 am")
-  expect color(tab, 71, -20.0) == wren and color(tab, 71, -25.0) != wren
+  expect chart_color(tab, 71, -20.0) == wren_color and chart_color(tab, 71, -25.0) != wren_color
 }
 
 // Each label along the foot of the chart, and the minute of the day that it stands under.
 fn hours(tab: BrowserTab, minutes_open: Int) -> List<(Text, F64)> {
   labels = read_labels().filter(label => label.2 == 97)
-  width = tab.bounding_box(css("#timeline")).width
-  labels.map(((words, x, _)) => {
-    (copy words, (F64(x - 60) / (width - 78.0) * F64(minutes_open) / 5.0).round() * 5.0)
-  })
+  opening = x_of_minute(tab, 0)
+  five_minutes = x_of_minute(tab, 5, minutes_open: minutes_open) - opening
+  labels.map(((words, x, _)) => (copy words, ((F64(x) - opening) / five_minutes).round() * 5.0))
 }
 
 test "the hours are lettered at their times, and each geyser on its side"
@@ -104,11 +97,9 @@ test "a phone letters every second hour, from the day's own opening"
 // The pixels between the end of a geyser's name, which is centered on a row, and the plot's line.
 fn room_after_name(tab: BrowserTab, row: F64) -> Int {
   var plot = 0
-  while tab.color_at(css("#timeline"), F64(plot), 58.0) == blank { plot += 1 }
+  while tab.color_at(chart, F64(plot), 58.0) == blank { plot += 1 }
   var end = plot
-  while [-2.0, 0.0, 2.0].all(y => tab.color_at(css("#timeline"), F64(end - 1), row + y) == blank) {
-    end -= 1
-  }
+  while [-2.0, 0.0, 2.0].all(y => tab.color_at(chart, F64(end - 1), row + y) == blank) { end -= 1 }
 
   plot - end
 }
@@ -145,13 +136,13 @@ test "a press goes to the minute under it and pauses, and a drag follows until i
     ("9:31 am", "9:31 am"), ("8:45 am", "9:00 am"), ("2:00 pm", "10:20 am"),
     ("10:13 am", "10:13 am"),
   ] {
-    tab.point_at(css("#timeline"), chart_x(tab, time), 50.0)
+    tab.point_at(chart, chart_x(tab, time), 50.0)
     expect clock(tab) == reached
   }
 
   tab.pointer_up()
-  tab.point_at(css("#timeline"), chart_x(tab, "9:31 am"), 50.0)
-  tab.right_click(css("#timeline"))
+  tab.point_at(chart, chart_x(tab, "9:31 am"), 50.0)
+  tab.right_click(chart)
   expect clock(tab) == "10:13 am" and held_vents(tab) == []
 }
 
@@ -173,12 +164,10 @@ test "a finger moves the clock by a tap or a sideways drag, and not by scrolling
   expect clock(tab) == "10:15 am"
 }
 
-const chart = css("#timeline")
-
 // A phone on which Wren was held until 10:12 am, and Monday is paused at 12:50 pm.
 fn open_monday_noon() -> BrowserTab {
-  tab = open_phone([("day/unfinished", saved_monday([(Geyser.wren, 0, 72)], minutes: 230))])
-  tab.click("Continue Monday, 12:50 pm")
+  tab = continue_from(saved_monday([(Geyser.wren, 0, 72)], minutes: 230), device: :phone)
+  expect clock(tab) == "12:50 pm"
   tab
 }
 
@@ -309,8 +298,7 @@ test "no touch that scrolls, zooms or is joined moves the clock or a tapped hand
 
 // Monday, gone back into from its evening, so that the later part reaches closing.
 fn return_to_monday() -> BrowserTab {
-  tab = open_phone([("day/monday", saved_monday([(Geyser.wren, 0, 72)]))])
-  tab.click("See the evening")
+  tab = open_day("See the evening", device: :phone, stored: after_monday())
   press_chart(tab, "2:30 pm")
   tab
 }
@@ -422,13 +410,13 @@ test "the later part is charted in gray, apart from the forecast, until the day 
   wait(1s)
 
   // Wren played from 9:38 to 9:52, and the forecast has it later.
-  guess = color(tab, 55, -5.0)
+  guess = chart_color(tab, 55, -5.0)
   expect guess.r > 70 and guess.r > guess.b + 15 and not is_gray(guess)
   tab.click("Hold Wren")
   wait(1s)
-  expect is_gray(color(tab, 43, -6.0)) and color(tab, 55, -5.0) == blank
-  expect color(tab, 115, 3.0) != hand and color(tab, 115, 3.0) != blank
+  expect is_gray(chart_color(tab, 43, -6.0)) and chart_color(tab, 55, -5.0) == blank
+  expect chart_color(tab, 115, 3.0) != hand_color and chart_color(tab, 115, 3.0) != blank
   tab.click("Open the park")
   wait(1s)
-  expect color(tab, 43, -6.0) == blank and color(tab, 115, 3.0) == blank
+  expect chart_color(tab, 43, -6.0) == blank and chart_color(tab, 115, 3.0) == blank
 }

@@ -1,12 +1,10 @@
 import test_tabs { BrowserTab, css, role, wait }
-import ../helpers { open_monday, scene_color, wait_until }
+import ../helpers { held_vents, open_monday, scene_color, wait_until }
 import ../rules/geyser { Geyser }
 import ../rules/helpers as rules
 import ../rules/week { Weekday }
 
 with test_tabs
-
-fn held(tab: BrowserTab) -> List<Text> { tab.texts(css(".vent:has(.held) h2")) }
 
 test "the gauges open at each chamber's own heat and weight of water" {
   tab = open_monday()
@@ -59,7 +57,7 @@ test "there's only one hand, and it's drawn on the vent that it holds" {
   tab.click("Hold Wren")
   tab.click("Hold Heron")
   wait(1s)
-  expect held(tab) == ["Heron"]
+  expect held_vents(tab) == ["Heron"]
   (left, right) = (scene_color(tab, -205.0, -56.0), scene_color(tab, 205.0, -56.0))
   expect left.b > left.r + 50 and right.b < right.r
 }
@@ -70,9 +68,9 @@ test "a long press on the picture lasts until it's lifted, even over the other g
   tab.pointer_down()
   wait(1s)
   tab.point_at(css("#scene"), 100.0, 200.0)
-  expect held(tab) == ["Wren"]
+  expect held_vents(tab) == ["Wren"]
   tab.pointer_up()
-  expect held(tab).is_empty()
+  expect held_vents(tab).is_empty()
 }
 
 // A test's pointer can't leave the window, where keeping it is all that lets the page hear it lift.
@@ -83,9 +81,9 @@ test "what's pressed keeps the pointer, and lets go of the vent wherever that's 
   tab.pointer_down()
   wait(1s)
   tab.point_at(css(".clock"), 5.0, 5.0)
-  expect held(tab) == ["Heron"] and tab.count(css("{pressed}:hover")) == 1
+  expect held_vents(tab) == ["Heron"] and tab.count(css("{pressed}:hover")) == 1
   tab.pointer_up()
-  expect held(tab).is_empty()
+  expect held_vents(tab).is_empty()
 }
 
 test "a key holds while it's down, however it repeats, and a tap of it latches" {
@@ -93,42 +91,42 @@ test "a key holds while it's down, however it repeats, and a tap of it latches" 
   tab.key_down("a")
   wait(1s)
   tab.key_repeat("a")
-  expect held(tab) == ["Heron"]
+  expect held_vents(tab) == ["Heron"]
   tab.key_up("a")
-  expect held(tab).is_empty()
+  expect held_vents(tab).is_empty()
   tab.press("right")
-  expect held(tab) == ["Wren"]
+  expect held_vents(tab) == ["Wren"]
   tab.press_in("Release Wren", "enter")
-  expect held(tab).is_empty()
+  expect held_vents(tab).is_empty()
 }
 
 test "a browser's shortcut or a right click holds nothing, but a capital does" {
   tab = open_monday()
   for keys in ["ctrl+a", "alt+d"] {
     tab.press(keys)
-    expect held(tab).is_empty()
+    expect held_vents(tab).is_empty()
   }
 
   for target in ["Hold Wren", css("#scene")] {
     tab.right_click(target)
-    expect held(tab).is_empty()
+    expect held_vents(tab).is_empty()
   }
 
   tab.press("shift+a")
-  expect held(tab) == ["Heron"]
+  expect held_vents(tab) == ["Heron"]
 }
 
 test "a press that's interrupted doesn't leave the vent shut" {
   tab = open_monday()
   tab.key_down("d")
-  expect held(tab) == ["Wren"]
+  expect held_vents(tab) == ["Wren"]
   tab.hide()
   tab.show()
-  expect held(tab).is_empty()
+  expect held_vents(tab).is_empty()
   tab.finger_down(css("#scene"), 100.0, 200.0)
-  expect held(tab) == ["Heron"]
+  expect held_vents(tab) == ["Heron"]
   tab.cancel_touch()
-  expect held(tab).is_empty()
+  expect held_vents(tab).is_empty()
 }
 
 test "lifting A doesn't let go of a vent that the left arrow has taken over" {
@@ -138,7 +136,7 @@ test "lifting A doesn't let go of a vent that the left arrow has taken over" {
   tab.key_down("left")
   wait(1s)
   tab.key_up("a")
-  expect held(tab) == ["Heron"]
+  expect held_vents(tab) == ["Heron"]
 }
 
 test "a touch that's canceled doesn't let go of a vent that a key is holding" {
@@ -146,7 +144,7 @@ test "a touch that's canceled doesn't let go of a vent that a key is holding" {
   tab.finger_down(css("#scene"), 700.0, 200.0)
   tab.key_down("a")
   tab.cancel_touch()
-  expect held(tab) == ["Heron"]
+  expect held_vents(tab) == ["Heron"]
 }
 
 // The ways to press on a vent. A palm is a touch that's canceled and never lifted.
@@ -196,9 +194,9 @@ test "of any two long presses, the later holds its vent until its own end" {
       begin_press(tab, later, geyser)
       wait(500ms)
       end_press(tab, earlier, :heron)
-      expect held(tab) == [geyser.title]
+      expect held_vents(tab) == [geyser.title]
       end_press(tab, later, geyser)
-      expect held(tab).is_empty()
+      expect held_vents(tab).is_empty()
     }
   }
 }
@@ -209,7 +207,7 @@ test "the Release button lets go of a vent that a key is holding" {
   wait(1s)
   tab.click("Release Wren")
   tab.key_up("d")
-  expect held(tab).is_empty()
+  expect held_vents(tab).is_empty()
 }
 
 test "the keyboard can find out what an eruption needs" {
@@ -225,5 +223,5 @@ test "a mouse that has rested on the pressure can go straight down and press the
   wait(1s)
   tab.point_at("Hold Heron", 80.0, 10.0)
   tab.pointer_down()
-  expect held(tab) == ["Heron"]
+  expect held_vents(tab) == ["Heron"]
 }

@@ -1,11 +1,10 @@
 import test_tabs { css, open_tab, wait }
-import ../helpers { clock, finish_day, open_after_monday, open_monday, stars, wait_until }
+import ../helpers { after_monday, clock, finish_day, open_monday, open_page, stars, wait_until }
 
 with test_tabs
 
 test "any day can be chosen, and keys do nothing until one is" {
-  tab = open_tab("/")
-  tab.set_frame_rate(4)
+  tab = open_page()
   expect tab.texts(css(".day b"))
     == ["Monday", "Tuesday", "Wednesday", "Thursday", "Friday", "Saturday", "Sunday", "Open season"]
   tab.press("p")
@@ -39,8 +38,7 @@ test "a day's stars are kept, and the next day is offered" {
 
 test "Sunday is offered last, and after it a new day of open season" {
   set_time_limit(120s)
-  tab = open_tab("/")
-  tab.set_frame_rate(4)
+  tab = open_page()
   tab.store(
     :local,
     "records",
@@ -98,7 +96,7 @@ test "open season deals a new day each time, and earns no stars" {
 }
 
 test "in any window, Continue fits its button, and the stars stand clear of See the evening" {
-  tab = open_after_monday()
+  tab = open_page(device: :phone, stored: after_monday())
   tab.store(:local, "day/unfinished", `{"choice":{"open_season":1},"holds":[null],"now":1}`)
   tab.store(
     :local,
