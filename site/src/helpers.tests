@@ -1,5 +1,5 @@
 import browser
-import test_tabs { BrowserTab, TestColor, css, in_row, open_blank_tab, wait }
+import test_tabs { BrowserTab, TestColor, css, in_row, open_blank_tab, role, wait }
 import ./draw/lettering { Lettering }
 import ./rules/attempt { Attempt }
 import ./rules/geyser { Geyser }
@@ -116,6 +116,8 @@ pub fn press_chart(tab: BrowserTab, time: Str) {
   tab.pointer_up()
 }
 
+pub const forget_question = role(:dialog, "Forget your unfinished day?")
+
 // The first screen's Continue button, if it has one.
 pub fn offer(tab: BrowserTab) -> List<Text> {
   expect tab.is_visible(css(".week"))
@@ -154,6 +156,26 @@ pub fn saved_day(choice: Choice, holds: [Hold], minutes: Int) -> Text {
 // What's stored after a Monday on which every wish was granted.
 pub fn after_monday() -> List<Stored> {
   [("records", `{"best":{"monday":3}}`), ("day/monday", saved_monday([(Geyser.wren, 0, 72)]))]
+}
+
+// A phone on which Wren was held until 10:12 am, and Monday is paused at 12:50 pm.
+pub fn open_monday_noon() -> BrowserTab {
+  tab = continue_from(saved_monday([(Geyser.wren, 0, 72)], minutes: 230), device: :phone)
+  expect clock(tab) == "12:50 pm"
+  tab
+}
+
+// Monday, gone back into from its evening, so that the later part reaches closing.
+pub fn return_to_monday() -> BrowserTab {
+  tab = open_day("See the evening", device: :phone, stored: after_monday())
+  press_chart(tab, "2:30 pm")
+  tab
+}
+
+// Brings the chart into view, with room to scroll either way.
+pub fn scroll_to_chart(tab: BrowserTab) {
+  tab.scroll_by(css(".vent.wren h2"), 0.0, tab.bounding_box(chart).y - 520.0)
+  wait(1s)
 }
 
 // All that the browser has saved.

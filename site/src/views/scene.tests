@@ -1,8 +1,10 @@
 import test_tabs { BrowserTab, css, wait }
 import ../draw/lettering { Lettering }
 import ../helpers {
-  HeardLettering, Label, open_day, open_monday, read_labels, scene_color, wait_until,
+  HeardLettering, Label, chart_color, has_mark, open_day, open_monday, read_labels, scene_color,
+  wait_until, wren_color,
 }
+import ../rules/geyser { Geyser }
 import ../rules/helpers as rules
 import ../rules/week { Weekday }
 
@@ -52,6 +54,20 @@ test "each cave is lettered with its own name and temperature" with Lettering = 
   waters = [basin.kettle, basin.chambers.heron.water, basin.chambers.wren.water]
   expect waters.map(water => water.temperature) == [99_510, 111_397, 109_562]
   expect temperatures().map(label => copy label.0) == ["The Kettle 99°", "Heron 111°", "Wren 109°"]
+}
+
+test "a straining geyser says how high it would go, and then goes that high" {
+  tab = open_monday()
+  tab.click("Hold Wren")
+  tab.click("Open the park")
+  wait_until(tab, "10:10 am")
+  film = rules.play(Weekday.monday.plan(), [(Geyser.wren, 0, 70)], minutes: 80).film
+  expect film.map(frame => frame.wren).max() == 32
+  expect tab.texts(css(".wren .state")) == ["Ready for 32 m"]
+  expect has_mark(tab, 205.0, 32)
+  tab.click("Release Wren")
+  wait_until(tab, "10:20 am")
+  expect chart_color(tab, 71, -20.0) == wren_color and chart_color(tab, 71, -25.0) != wren_color
 }
 
 test "the promise is lettered only while a ready geyser is held"
